@@ -1,0 +1,77 @@
+// Turns touches into words. The brief's rules about the transcript are the claims on `Hearing`.
+import ./puff { PuffId }
+import ./touch { Touch }
+
+// A whiff begins when a new puff touches an antenna, and lasts for a quarter of a second. Puffs
+// that first touch during the same whiff have arrived together.
+pub const whiff_ticks = 15
+
+// One word of the transcript, which is the word that `strongest` carries.
+pub data Whiff { start: Int, strongest: Touch }
+
+pub fn Whiff.covers(self, tick: Int) -> Bool { @start <= tick < @start + whiff_ticks }
+
+// `touches` has the first touch of each puff, whether it was heard or drowned out.
+pub type Hearing { pub readonly touches: List<Touch>, pub readonly whiffs: List<Whiff> }
+  // Every word comes from a touch that was made during its whiff.
+  claim every whiff in @whiffs {
+    any touch in @touches { identical(touch, whiff.strongest) }
+  }
+  claim every whiff in @whiffs { is_during(whiff.strongest, whiff) }
+  // A whiff begins with a touch, and no touch is left out of one.
+  claim every whiff in @whiffs {
+    any touch in @touches { touch.tick == whiff.start }
+  }
+  claim every touch in @touches {
+    any whiff in @whiffs { is_during(touch, whiff) }
+  }
+  // Whiffs don't overlap, so the words are in the order that their puffs touched.
+  claim every later in 0..@whiffs.size {
+    every earlier in 0..later { @whiffs[earlier].start + whiff_ticks <= @whiffs[later].start }
+  }
+  claim every i in 1..@whiffs.size { @whiffs[i - 1].strongest.tick < @whiffs[i].strongest.tick }
+  // No puff is read twice.
+  claim every later in 0..@whiffs.size {
+    every earlier in 0..later {
+      @whiffs[earlier].strongest.puff.id != @whiffs[later].strongest.puff.id
+    }
+  }
+  // Of the puffs that arrive together, the strongest supplies the word.
+  claim every whiff in @whiffs {
+    every touch in @touches {
+      if is_during(touch, whiff) { touch.puff.strength <= whiff.strongest.puff.strength }
+    }
+  }
+
+spec fn is_during(touch: Touch, whiff: Whiff) -> Bool {
+  0 <= touch.tick - whiff.start < whiff_ticks
+}
+
+pub fn Hearing.new() -> Hearing { Hearing { touches: [], whiffs: [] } }
+
+pub fn Hearing.has_felt(self, id: PuffId) -> Bool { @touches.any(touch => touch.puff.id == id) }
+
+// Takes in a touch, unless its puff has touched before. Of two equally strong puffs, the one that
+// was felt first keeps the word.
+pub fn Hearing.feel(edit self, touch: Touch) {
+  proved require every earlier in @touches { earlier.tick <= touch.tick }
+  claim if old @has_felt(touch.puff.id) {
+    identical(self, old self)
+  } else {
+    identical(@touches, old @touches + [touch])
+  }
+
+  if @has_felt(touch.puff.id) { return }
+  @touches.push(touch)
+  last = @whiffs.size - 1
+  if last < 0 or not @whiffs[last].covers(touch.tick) {
+    @whiffs.push(Whiff { start: touch.tick, strongest: touch })
+  } else if touch.puff.strength > @whiffs[last].strongest.puff.strength {
+    @whiffs[last].strongest = touch
+  }
+}
+
+// The weaker puffs that arrived in this whiff. They're spent, and are never heard.
+pub fn Hearing.drowned_by(self, whiff: Whiff) -> List<Touch> {
+  @touches.filter(touch => whiff.covers(touch.tick) and touch.puff.id != whiff.strongest.puff.id)
+}

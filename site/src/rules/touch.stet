@@ -1,0 +1,50 @@
+// Finds which puffs are touching the moth's antennae.
+import ./moth { Antenna, Moth, antenna_radius }
+import ./puff { Puff }
+
+pub type Side = left | right | both
+
+// A puff, as it was at a tick when it touched one antenna or both.
+pub data Touch { puff: Puff, side: Side, tick: Int }
+
+pub table Side.includes(self, antenna: Antenna) -> Bool {
+  :left  | :right => false
+  :right | :left  => false
+  _      | _      => true
+}
+
+// Whether some part of the puff is within reach of this antenna.
+pub spec fn reaches(puff: Puff, moth: Moth, antenna: Antenna) -> Bool {
+  any knot in puff.knots {
+    knot.distance_to(moth.antenna(antenna)) <= puff.radius + antenna_radius
+  }
+}
+
+// Whether the puff was in this air, and reached just the antennae that the touch says it did.
+pub spec fn is_real(touch: Touch, air: [Puff], moth: Moth) -> Bool {
+  (any puff in air { identical(puff, touch.puff) })
+    and reaches(touch.puff, moth, :left) == (touch.side != :right)
+    and reaches(touch.puff, moth, :right) == (touch.side != :left)
+}
+
+table side_of(is_on_left: Bool, is_on_right: Bool) -> Side? {
+  true  | true  => :both
+  true  | false => :left
+  false | true  => :right
+  false | false => none
+}
+
+pub fn find_touches(air: [Puff], moth: Moth, tick: Int) -> List<Touch> {
+  claim every touch in result { touch.tick == tick and is_real(touch, air, moth) }
+  claim every puff in air {
+    if reaches(puff, moth, :left) or reaches(puff, moth, :right) {
+      any touch in result { touch.puff.id == puff.id }
+    }
+  }
+
+  (left, right) = (moth.antenna(:left), moth.antenna(:right))
+  air.filter_map(puff => {
+    side = try side_of(puff.overlaps(left, antenna_radius), puff.overlaps(right, antenna_radius))
+    Touch { puff, side, tick }
+  })
+}
