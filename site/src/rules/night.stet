@@ -1,0 +1,38 @@
+// The five nights of the courtship, from the gentlest to the wildest.
+import ./scripts
+import ./speaker { Speaker }
+
+// `gustiness` scales how far the plumes swing from side to side.
+pub table Night | title: Str     | weather: Str      | gustiness: F64 {
+  hello         | "The Hello"    | "Barely a breeze" | 0.7
+  poem          | "The Poem"     | "A wandering air" | 0.85
+  apology       | "The Apology"  | "Unsettled"       | 1.0
+  plan          | "The Plan"     | "Gusty"           | 1.15
+  question      | "The Question" | "Half a gale"     | 1.3
+}
+
+pub fn Night.number(self) -> Int { Int(self) + 1 }
+
+pub fn Night.next(self) -> Night? { Night.all.get(Int(self) + 1) }
+
+// What one speaker says on a night, over and over.
+pub data Part { speaker: Speaker, text: Text }
+
+pub fn Part.lines(self) -> List<List<Text>> {
+  @text.lines().map(line => line.split(' ').list().map(word => Text(word)))
+}
+
+pub fn Part.words(self) -> List<Text> { @lines().flat_map(line => line) }
+
+// The admirer's message, and the parts of those who muddle it.
+pub data Script { message: Part, meddlers: List<Part> }
+
+pub fn Night.script(self) -> Script {
+  match self {
+    :hello => scripts.hello
+    :poem => scripts.poem
+    :apology => scripts.apology
+    :plan => scripts.plan
+    :question => scripts.question
+  }
+}

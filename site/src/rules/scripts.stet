@@ -1,0 +1,260 @@
+// What everyone says on each night.
+//
+// A night's parts have the same number of words in each line, and much the same grammar. So when a
+// word from one takes the place of a word from another, the line still reads as a sentence.
+import ./night { Part, Script }
+
+pub const hello = Script {
+  message: Part {
+    speaker: :luna,
+    text: """
+      Dearest stranger, I have dreamed about you.
+      Your wings are softer than moonlight.
+      My heart flutters whenever you pass.
+      I would leave every lamp for you.
+      Will you share this beautiful night with me?
+      """,
+  },
+  meddlers: [
+    Part {
+      speaker: :lavender,
+      text: """
+        Valued customer, we have news about pollen.
+        Our prices are lower than compost.
+        This offer expires whenever bees sneeze.
+        We cannot exchange damp petals for cash.
+        Could you collect your sticky parcel by Tuesday?
+        """,
+    },
+    Part {
+      speaker: :gerald,
+      text: """
+        Listen pal, scientists have raved about Gerald.
+        My thighs are hairier than carpet.
+        My mother applauds whenever I land.
+        I could eat your cardigan for breakfast.
+        Shall we admire my enormous forehead with Mother?
+        """,
+    },
+  ],
+}
+
+pub const poem = Script {
+  message: Part {
+    speaker: :luna,
+    text: """
+      O radiant creature of the velvet dusk!
+      Your eyes shine like a thousand stars.
+      I tremble softly among the lilies.
+      Without you all sweetness becomes dust.
+      May I read you my other nine poems?
+      """,
+  },
+  meddlers: [
+    Part {
+      speaker: :foxglove,
+      text: """
+        Warning: possible swelling of the lower thorax.
+        Some patients itch like a hundred nettles.
+        Symptoms spread rapidly among the elderly.
+        Without supervision mild dizziness becomes permanent.
+        Can doctors prescribe you our extra strong laxatives?
+        """,
+    },
+    Part {
+      speaker: :tiger,
+      text: """
+        Yo, absolute unit of the protein aisle!
+        My abs ripple like a dozen sausages.
+        I grunt loudly near the mirrors.
+        Without squats all muscle becomes custard.
+        Can I show you my six massive legs?
+        """,
+    },
+    Part {
+      speaker: :mortimer,
+      text: """
+        Alas, doomed morsel of the hungry bat!
+        Our hopes rot like a forgotten turnip.
+        I sulk professionally behind the gravestones.
+        After lunch all existence becomes pointless.
+        Shall I dig us some matching little graves?
+        """,
+    },
+  ],
+}
+
+pub const apology = Script {
+  message: Part {
+    speaker: :luna,
+    text: """
+      I am so sorry about last night.
+      That porch light meant nothing to me.
+      I only circled it forty times.
+      You are my one true moon.
+      Can you ever forgive this poor dazzled fool?
+      """,
+  },
+  meddlers: [
+    Part {
+      speaker: :rose,
+      text: """
+        I look simply ravishing in fresh manure.
+        That vulgar tulip owes everything to surgery.
+        I barely stabbed those two gardeners.
+        Aphids are my least favorite audience.
+        Must you always upstage this rare prizewinning shrub?
+        """,
+    },
+    Part {
+      speaker: :barnaby,
+      text: """
+        I remain legally blameless regarding your sweater.
+        Said woolen evidence proves nothing in court.
+        We allegedly nibbled some cashmere socks.
+        Holes are a perfectly lawful accident.
+        Will you kindly sign this brief prenuptial agreement?
+        """,
+    },
+    Part {
+      speaker: :honeysuckle,
+      text: """
+        I feel deliciously nosy about Brenda’s divorce.
+        That married slug whispered filth to Brenda.
+        She secretly dated all six earwigs.
+        Snails are her latest little scandal.
+        Did you really kiss that damp elderly woodlouse?
+        """,
+    },
+    Part {
+      speaker: :primrose,
+      text: """
+        Skies stay mostly miserable until next April.
+        This cold front brings drizzle to everyone.
+        Hail briefly flattened about thirty gnomes.
+        Puddles are our main weekend outlook.
+        Could you possibly bring a very large umbrella?
+        """,
+    },
+  ],
+}
+
+pub const plan = Script {
+  message: Part {
+    speaker: :luna,
+    text: """
+      Meet me behind the shed at midnight.
+      Bring nothing but your brave heart.
+      We will fly beyond the silver orchard.
+      My father must never find us.
+      Are you ready to run away with me?
+      """,
+  },
+  meddlers: [
+    Part {
+      speaker: :chive,
+      text: """
+        Roast gently inside the chicken until golden.
+        Add nothing but two chopped onions.
+        It should simmer beneath the rich gravy.
+        The soufflé must never touch vinegar.
+        Are you hoping to serve six with noodles?
+        """,
+    },
+    Part {
+      speaker: :hawk,
+      text: """
+        Stow luggage beneath the seat before takeoff.
+        Expect nothing but our complimentary peanuts.
+        We will crash into the nearest window.
+        Your captain can barely see anything.
+        Are you able to help out with landing?
+        """,
+    },
+    Part {
+      speaker: :jasmine,
+      text: """
+        Breathe deeply through the knees until enlightened.
+        Release everything except your inner caterpillar.
+        You may dissolve into the cosmic puddle.
+        Your aura should always resemble soup.
+        Are you willing to lie down with crystals?
+        """,
+    },
+    Part {
+      speaker: :gerald,
+      text: """
+        Worship Gerald beside the bins at lunchtime.
+        Discuss nothing but my glorious eyebrows.
+        Ladies will faint across the entire patio.
+        My mother will obviously join us.
+        Are you qualified to go bowling with Gerald?
+        """,
+    },
+  ],
+}
+
+pub const question = Script {
+  message: Part {
+    speaker: :luna,
+    text: """
+      My darling, we have four days to live.
+      I want to spend them beside you.
+      I have no mouth but endless love.
+      Imagine our three hundred caterpillars.
+      Will you marry me under the moon?
+      """,
+  },
+  meddlers: [
+    Part {
+      speaker: :wisteria,
+      text: """
+        Dear buyer, we have two sheds to let.
+        You need to view them before Friday.
+        They have no roof but charming mold.
+        Note the four original drainpipes.
+        Will you rent something under the sink?
+        """,
+    },
+    Part {
+      speaker: :gerald,
+      text: """
+        Gerald again, I have nine trophies to polish.
+        I like to flex shirtless beside ponds.
+        I have no flaws and magnificent shoulders.
+        Picture my twelve identical Geralds.
+        Will you carry Mother up the stairs?
+        """,
+    },
+    Part {
+      speaker: :nightshade,
+      text: """
+        Foolish insect, you have ten seconds to surrender.
+        I intend to poison everyone before brunch.
+        I show no mercy, only suspicious berries.
+        Release the five venomous henchmen!
+        Will you bury someone behind the greenhouse?
+        """,
+    },
+    Part {
+      speaker: :hawk,
+      text: """
+        Attention passengers, we have zero engines to spare.
+        I plan to land somewhere near Belgium.
+        I hold no license but tremendous confidence.
+        Locate your two nearest exits.
+        Can anyone point me toward the ground?
+        """,
+    },
+    Part {
+      speaker: :lavender,
+      text: """
+        Final notice, you have eleven invoices to pay.
+        We hate to send wasps after customers.
+        We accept no excuses but most cards.
+        Consider our six easy installments.
+        Would you rate us in a survey?
+        """,
+    },
+  ],
+}
