@@ -1,0 +1,74 @@
+// Lays out a night's garden, with the admirer at its upwind end.
+import random
+
+import ./night { Night, Part }
+import ./plume { Plume, front_line, wind_speed }
+import ./point { Point }
+import ./puff { Puff }
+
+pub const garden_size = Point(1600.0, 2420.0)
+
+const admirer_line = 30.0
+const start_line = 2330.0
+
+// A meddler's plume crosses the admirer's about this far downwind of the meddler.
+const crossing_distance = 520.0
+
+// About how far upwind a player gets in a tick.
+const usual_pace = 1.4
+
+pub data Garden { night: Night, admirer: Plume, meddlers: List<Plume>, start: Point }
+
+pub fn Garden.new(night: Night, seed: Int) -> Garden {
+  var rng = random.new(seed)
+  script = night.script()
+  admirer = Plume {
+    speaker: script.message.speaker,
+    words: script.message.words(),
+    home: Point(garden_size.x * (0.38 + 0.24 * rng.float()), admirer_line),
+    slant: 0.0,
+    gustiness: night.gustiness,
+    seed: rng.below(1_000_000),
+  }
+
+  var meddlers = List<Plume>()
+  var side = if rng.chance(0.5) { 1.0 } else { -1.0 }
+  for i, part in script.meddlers {
+    y = 1500.0 - 1400.0 * (F64(i) + 0.2 + 0.5 * rng.float()) / F64(script.meddlers.size)
+    offset = side * (190.0 + 70.0 * rng.float())
+    meddlers.push(meddler(part, admirer, y, offset, rng.below(1_000_000)))
+    side = -side
+  }
+
+  // The moth starts in the path of the first word.
+  start = course_at(admirer, start_line, ticks_to_go(start_line - front_line, wind_speed))
+  Garden { night, admirer, meddlers, start }
+}
+
+// Stands `offset` to one side of the admirer's plume, and aims to cross it as the player goes by.
+fn meddler(part: Part, admirer: Plume, y: F64, offset: F64, seed: Int) -> Plume {
+  crossing_line = y + crossing_distance
+  crossing = course_at(admirer, crossing_line, ticks_to_go(start_line - crossing_line, usual_pace))
+  Plume {
+    speaker: part.speaker,
+    words: part.words(),
+    home: Point(crossing.x + offset, y),
+    slant: -offset / crossing_distance,
+    gustiness: admirer.gustiness * 0.4,
+    seed,
+  }
+}
+
+// Where the middle of a plume crosses the line `y` at this tick.
+fn course_at(plume: Plume, y: F64, tick: Int) -> Point {
+  plume.middle_at(tick, ticks_to_go(y - plume.home.y, wind_speed))
+}
+
+fn ticks_to_go(distance: F64, speed: F64) -> Int { (distance / speed).to_int_clamped() }
+
+pub fn Garden.plumes(self) -> List<Plume> { @meddlers + [@admirer] }
+
+// Every puff that's in the air. The admirer's come first, and so win an exact tie.
+pub fn Garden.air_at(self, tick: Int) -> List<Puff> {
+  @admirer.puffs_at(tick) + @meddlers.flat_map(plume => plume.puffs_at(tick))
+}

@@ -1,0 +1,18 @@
+test "a seed always gives the same garden, and another seed another" {
+  expect Garden(:poem, 1) == Garden(:poem, 1)
+  expect Garden(:poem, 1).start != Garden(:poem, 2).start
+}
+
+test "everyone is inside the garden, and upwind of the moth" (night: Night, seed: Int) {
+  garden = Garden(night, seed)
+  expect 0.0 < garden.start.x < garden_size.x and garden.start.y < garden_size.y
+  for plume in garden.plumes() {
+    expect 0.0 < plume.home.x < garden_size.x and 0.0 < plume.home.y < garden.start.y
+  }
+}
+
+test "the air has everyone's puffs, and no two share an id" (night: Night, seed: Int, tick: u16) {
+  air = Garden(night, seed).air_at(tick)
+  expect Set.of(air.map(puff => puff.id)).size == air.size
+  expect Set.of(air.map(puff => puff.id.speaker)).size == night.script().meddlers.size + 1
+}
