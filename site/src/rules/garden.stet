@@ -6,13 +6,13 @@ import ./plume { Plume, front_line, wind_speed }
 import ./point { Point }
 import ./puff { Puff }
 
-pub const garden_size = Point(1600.0, 2420.0)
+pub const garden_size = Point(1600.0, 2440.0)
 
 const admirer_line = 30.0
-const start_line = 2330.0
+const start_line = 2370.0
 
-// A meddler's plume crosses the admirer's about this far downwind of the meddler.
-const crossing_distance = 520.0
+// The first word reaches the antennae at about this line, so the moth starts straight behind it.
+const greeting_line = 2290.0
 
 // About how far upwind a player gets in a tick.
 const usual_pace = 1.4
@@ -34,26 +34,27 @@ pub fn Garden.new(night: Night, seed: Int) -> Garden {
   var meddlers = List<Plume>()
   var side = if rng.chance(0.5) { 1.0 } else { -1.0 }
   for i, part in script.meddlers {
-    y = 1500.0 - 1400.0 * (F64(i) + 0.2 + 0.5 * rng.float()) / F64(script.meddlers.size)
-    offset = side * (190.0 + 70.0 * rng.float())
-    meddlers.push(meddler(part, admirer, y, offset, rng.below(1_000_000)))
+    y = 1450.0 - 1370.0 * (F64(i) + 0.4 * rng.float()) / (F64(script.meddlers.size) - 0.6)
+    slant = side * (0.42 + 0.16 * rng.float())
+    meddlers.push(meddler(part, admirer, y, slant, rng.below(1_000_000)))
     side = -side
   }
 
-  // The moth starts in the path of the first word.
-  start = course_at(admirer, start_line, ticks_to_go(start_line - front_line, wind_speed))
-  Garden { night, admirer, meddlers, start }
+  greeting = course_at(admirer, greeting_line, ticks_to_go(greeting_line - front_line, wind_speed))
+  Garden { night, admirer, meddlers, start: Point(greeting.x, start_line) }
 }
 
-// Stands `offset` to one side of the admirer's plume, and aims to cross it as the player goes by.
-fn meddler(part: Part, admirer: Plume, y: F64, offset: F64, seed: Int) -> Plume {
-  crossing_line = y + crossing_distance
+// Stands to one side of the admirer's plume, and aims to cross it as the player goes by.
+fn meddler(part: Part, admirer: Plume, y: F64, slant: F64, seed: Int) -> Plume {
+  // The admirer's scent is stronger upwind, so a meddler there has to stand closer to compete.
+  distance = 270.0 + 0.18 * y
+  crossing_line = y + distance
   crossing = course_at(admirer, crossing_line, ticks_to_go(start_line - crossing_line, usual_pace))
   Plume {
     speaker: part.speaker,
     words: part.words(),
-    home: Point(crossing.x + offset, y),
-    slant: -offset / crossing_distance,
+    home: Point(crossing.x - slant * distance, y),
+    slant,
     gustiness: admirer.gustiness * 0.4,
     seed,
   }

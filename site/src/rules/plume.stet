@@ -14,7 +14,7 @@ const ticks_per_knot = 8
 
 // Everyone's first word crosses this line at tick 0. That keeps the plumes in step, so puffs that
 // drift side by side carry the same place in their speakers' sentences.
-pub const front_line = 2080.0
+pub const front_line = 2230.0
 
 table fresh_strength(role: Role) -> u16 {
   :admirer => 1000

@@ -3,7 +3,7 @@
 const calm = Plume {
   speaker: :luna,
   words: ["one", "two", "three"],
-  home: Point(0.0, 80.0),
+  home: Point(0.0, 230.0),
   slant: 0.0,
   gustiness: 0.0,
   seed: 5,

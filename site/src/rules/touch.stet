@@ -20,6 +20,10 @@ pub spec fn reaches(puff: Puff, moth: Moth, antenna: Antenna) -> Bool {
   }
 }
 
+pub spec fn reaches_either(puff: Puff, moth: Moth) -> Bool {
+  reaches(puff, moth, :left) or reaches(puff, moth, :right)
+}
+
 // Whether the puff was in this air, and reached just the antennae that the touch says it did.
 pub spec fn is_real(touch: Touch, air: [Puff], moth: Moth) -> Bool {
   (any puff in air { identical(puff, touch.puff) })
@@ -37,7 +41,7 @@ table side_of(is_on_left: Bool, is_on_right: Bool) -> Side? {
 pub fn find_touches(air: [Puff], moth: Moth, tick: Int) -> List<Touch> {
   claim every touch in result { touch.tick == tick and is_real(touch, air, moth) }
   claim every puff in air {
-    if reaches(puff, moth, :left) or reaches(puff, moth, :right) {
+    if reaches_either(puff, moth) {
       any touch in result { touch.puff.id == puff.id }
     }
   }

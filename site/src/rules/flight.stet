@@ -1,0 +1,74 @@
+// One flight up the garden, a tick at a time.
+import ./garden { Garden, garden_size }
+import ./hearing { Hearing, Whiff, whiff_ticks }
+import ./moth { Moth, Steering }
+import ./puff { ticks_per_second }
+import ./touch { Touch, find_touches, is_real, reaches_either }
+
+pub const dawn_tick = 90 * ticks_per_second
+
+// The moth has arrived once it's this near the admirer.
+const arrival_distance = 70.0
+
+pub type Ending = arrived | dawn
+
+// Where the moth was at one tick, and every puff that was touching it, whether new or not.
+pub data Instant { moth: Moth, touches: List<Touch> }
+
+// `trail` has an instant for each tick so far.
+pub type Flight {
+  pub readonly garden: Garden,
+  pub readonly trail: List<Instant>,
+  pub readonly hearing: Hearing,
+}
+  claim @trail.size > 0
+  // Whatever is felt or heard was in the garden's air, and within reach of the moth's antennae at
+  // that very tick.
+  claim every touch in @hearing.touches { happened(touch, @garden, @trail) }
+  claim every whiff in @hearing.whiffs { happened(whiff.strongest, @garden, @trail) }
+
+spec fn happened(touch: Touch, garden: Garden, trail: [Instant]) -> Bool {
+  0 <= touch.tick < trail.size and is_real(touch, garden.air_at(touch.tick), trail[touch.tick].moth)
+}
+
+pub fn Flight.new(garden: Garden) -> Flight {
+  start = Instant { moth: Moth { at: garden.start }, touches: [] }
+  Flight { garden, trail: [start], hearing: Hearing() }
+}
+
+pub fn Flight.tick(self) -> Int { @trail.size - 1 }
+
+pub fn Flight.ending(self) -> Ending? {
+  if @trail[@tick()].moth.at.distance_to(@garden.admirer.home) <= arrival_distance {
+    return :arrived
+  }
+
+  if @tick() >= dawn_tick { return :dawn }
+  none
+}
+
+pub fn Flight.step(edit self, steering: Steering) {
+  // No puff slips past an antenna unfelt.
+  claim if old @ending() is none {
+    @trail.size == old @trail.size + 1 and every puff in @garden.air_at(@tick()) {
+      if reaches_either(puff, @trail[@tick()].moth) { @hearing.has_felt(puff.id) }
+    }
+  }
+
+  if @ending() is not none { return }
+  tick = @trail.size
+  moth = @trail[tick - 1].moth.flown(steering, garden_size)
+  touches = find_touches(@garden.air_at(tick), moth, tick)
+  @trail.push(Instant { moth, touches })
+  for touch in touches { @hearing.feel(touch) }
+}
+
+// The words heard so far. A whiff is held back while a stronger puff could still join it.
+pub fn Flight.transcript(self) -> [Whiff] {
+  claim identical(result, @hearing.whiffs[..result.size])
+  claim result.size >= @hearing.whiffs.size - if @ending() is none { 1 } else { 0 }
+
+  whiffs = @hearing.whiffs
+  is_waiting = @ending() is none and whiffs.last() is some(last) and last.covers(@trail.size)
+  if is_waiting { whiffs[..whiffs.size - 1] } else { whiffs }
+}
