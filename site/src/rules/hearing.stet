@@ -1,5 +1,6 @@
 // Turns touches into words. The brief's rules about the transcript are the claims on `Hearing`.
 import ./puff { PuffId }
+import ./speaker { Speaker }
 import ./touch { Touch }
 
 // A whiff begins when a new puff touches an antenna, and lasts for a quarter of a second. Puffs
@@ -8,6 +9,10 @@ pub const whiff_ticks = 15
 
 // One word of the transcript, which is the word that `strongest` carries.
 pub data Whiff { start: Int, strongest: Touch }
+
+pub fn Whiff.word(self) -> Str { @strongest.puff.word }
+
+pub fn Whiff.speaker(self) -> Speaker { @strongest.puff.id.speaker }
 
 pub fn Whiff.covers(self, tick: Int) -> Bool { @start <= tick < @start + whiff_ticks }
 

@@ -1,5 +1,4 @@
 import ./puff { Puff }
-import ./speaker { Speaker }
 
 fn touch_of(speaker: Speaker, number: Int, strength: Int, tick: Int) -> Touch {
   id = PuffId { speaker, number }

@@ -1,10 +1,12 @@
 fn shape(part: Part) -> List<Int> { part.lines().map(line => line.size) }
 
-test "every part matches the message word for word in shape, and ends with a question" {
+test "every part matches the message word for word in shape, asks a question and is signed" {
   script = each(Night.all).script()
   for part in script.meddlers + [script.message] {
     expect shape(part) == shape(script.message)
-    expect part.text.ends_with("?")
+    [.., question, signature] = part.lines() else panic("too few lines")
+    expect question.join(" ").ends_with("?")
+    expect "{part.speaker.title}.".ends_with(signature[2])
   }
 }
 

@@ -1,7 +1,8 @@
 // What everyone says on each night.
 //
 // A night's parts have the same number of words in each line, and much the same grammar. So when a
-// word from one takes the place of a word from another, the line still reads as a sentence.
+// word from one takes the place of a word from another, the line still reads as a sentence. Each
+// part ends with a question and then a signature.
 import ./night { Part, Script }
 
 pub const hello = Script {
@@ -13,6 +14,7 @@ pub const hello = Script {
       My heart flutters whenever you pass.
       I would leave every lamp for you.
       Will you share this beautiful night with me?
+      Yours hopefully, Luna.
       """,
   },
   meddlers: [
@@ -24,6 +26,7 @@ pub const hello = Script {
         This offer expires whenever bees sneeze.
         We cannot exchange damp petals for cash.
         Could you collect your sticky parcel by Tuesday?
+        Terms apply, Lavender.
         """,
     },
     Part {
@@ -34,6 +37,7 @@ pub const hello = Script {
         My mother applauds whenever I land.
         I could eat your cardigan for breakfast.
         Shall we admire my enormous forehead with Mother?
+        You’re welcome, Gerald.
         """,
     },
   ],
@@ -48,6 +52,7 @@ pub const poem = Script {
       I tremble softly among the lilies.
       Without you all sweetness becomes dust.
       May I read you my other nine poems?
+      Yours breathlessly, Luna.
       """,
   },
   meddlers: [
@@ -59,6 +64,7 @@ pub const poem = Script {
         Symptoms spread rapidly among the elderly.
         Without supervision mild dizziness becomes permanent.
         Can doctors prescribe you our extra strong laxatives?
+        Shake well, Foxglove.
         """,
     },
     Part {
@@ -69,6 +75,7 @@ pub const poem = Script {
         I grunt loudly near the mirrors.
         Without squats all muscle becomes custard.
         Can I show you my six massive legs?
+        Stay hydrated, Tiger.
         """,
     },
     Part {
@@ -79,6 +86,7 @@ pub const poem = Script {
         I sulk professionally behind the gravestones.
         After lunch all existence becomes pointless.
         Shall I dig us some matching little graves?
+        Yours briefly, Mortimer.
         """,
     },
   ],
@@ -93,6 +101,7 @@ pub const apology = Script {
       I only circled it forty times.
       You are my one true moon.
       Can you ever forgive this poor dazzled fool?
+      Yours sheepishly, Luna.
       """,
   },
   meddlers: [
@@ -104,6 +113,7 @@ pub const apology = Script {
         I barely stabbed those two gardeners.
         Aphids are my least favorite audience.
         Must you always upstage this rare prizewinning shrub?
+        No autographs, Rose.
         """,
     },
     Part {
@@ -114,6 +124,7 @@ pub const apology = Script {
         We allegedly nibbled some cashmere socks.
         Holes are a perfectly lawful accident.
         Will you kindly sign this brief prenuptial agreement?
+        Without prejudice, Barnaby.
         """,
     },
     Part {
@@ -124,6 +135,7 @@ pub const apology = Script {
         She secretly dated all six earwigs.
         Snails are her latest little scandal.
         Did you really kiss that damp elderly woodlouse?
+        Tell everyone, Honeysuckle.
         """,
     },
     Part {
@@ -134,6 +146,7 @@ pub const apology = Script {
         Hail briefly flattened about thirty gnomes.
         Puddles are our main weekend outlook.
         Could you possibly bring a very large umbrella?
+        Yours damply, Primrose.
         """,
     },
   ],
@@ -148,6 +161,7 @@ pub const plan = Script {
       We will fly beyond the silver orchard.
       My father must never find us.
       Are you ready to run away with me?
+      Yours secretly, Luna.
       """,
   },
   meddlers: [
@@ -159,6 +173,7 @@ pub const plan = Script {
         It should simmer beneath the rich gravy.
         The soufflé must never touch vinegar.
         Are you hoping to serve six with noodles?
+        Season generously, Chive.
         """,
     },
     Part {
@@ -169,6 +184,7 @@ pub const plan = Script {
         We will crash into the nearest window.
         Your captain can barely see anything.
         Are you able to help out with landing?
+        Good luck, Hawk.
         """,
     },
     Part {
@@ -179,6 +195,7 @@ pub const plan = Script {
         You may dissolve into the cosmic puddle.
         Your aura should always resemble soup.
         Are you willing to lie down with crystals?
+        Exhale eventually, Jasmine.
         """,
     },
     Part {
@@ -189,6 +206,7 @@ pub const plan = Script {
         Ladies will faint across the entire patio.
         My mother will obviously join us.
         Are you qualified to go bowling with Gerald?
+        Dress nicely, Gerald.
         """,
     },
   ],
@@ -203,6 +221,7 @@ pub const question = Script {
       I have no mouth but endless love.
       Imagine our three hundred caterpillars.
       Will you marry me under the moon?
+      Yours forever, Luna.
       """,
   },
   meddlers: [
@@ -214,6 +233,7 @@ pub const question = Script {
         They have no roof but charming mold.
         Note the four original drainpipes.
         Will you rent something under the sink?
+        No pets, Wisteria.
         """,
     },
     Part {
@@ -224,6 +244,7 @@ pub const question = Script {
         I have no flaws and magnificent shoulders.
         Picture my twelve identical Geralds.
         Will you carry Mother up the stairs?
+        Still single, Gerald.
         """,
     },
     Part {
@@ -234,6 +255,7 @@ pub const question = Script {
         I show no mercy, only suspicious berries.
         Release the five venomous henchmen!
         Will you bury someone behind the greenhouse?
+        Yours fatally, Nightshade.
         """,
     },
     Part {
@@ -244,6 +266,7 @@ pub const question = Script {
         I hold no license but tremendous confidence.
         Locate your two nearest exits.
         Can anyone point me toward the ground?
+        Brace yourselves, Hawk.
         """,
     },
     Part {
@@ -254,6 +277,7 @@ pub const question = Script {
         We accept no excuses but most cards.
         Consider our six easy installments.
         Would you rate us in a survey?
+        Pay promptly, Lavender.
         """,
     },
   ],
