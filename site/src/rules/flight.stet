@@ -72,3 +72,11 @@ pub fn Flight.transcript(self) -> [Whiff] {
   is_waiting = @ending() is none and whiffs.last() is some(last) and last.covers(@trail.size)
   if is_waiting { whiffs[..whiffs.size - 1] } else { whiffs }
 }
+
+// The moth at any time, even between two ticks, so that it moves smoothly on any screen.
+pub fn Flight.moth_at(self, time: F64) -> Moth {
+  tick = time.to_int_clamped(0, @tick())
+  (before, after) = (@trail[tick].moth, @trail[min(tick + 1, @tick())].moth)
+  share = (time - F64(tick)).clamp(0.0, 1.0)
+  Moth { at: before.at + (after.at - before.at) * share, velocity: before.velocity }
+}

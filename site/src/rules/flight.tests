@@ -1,7 +1,6 @@
 import ./flying { flown_by_instinct, flown_straight }
 import ./instinct { Instinct }
 import ./night { Night }
-import ./point { Point }
 import ./puff { Puff, PuffId }
 
 // Works the transcript out again from the moth's path, without the code that finds or hears
@@ -76,4 +75,12 @@ test "dawn ends a flight after 90 seconds, and nothing happens after that" {
   expect flight.ending() == :dawn and flight.tick() == 5400
   flight.step(Steering { surge: 1.0 })
   expect flight.tick() == 5400
+}
+
+test "between two ticks the moth is between two places, and outside the flight it's at an end" {
+  var flight = Flight(Garden(:hello, 1))
+  for _ in 0..2 { flight.step(Steering { surge: 1.0 }) }
+  places = flight.trail.map(instant => instant.moth.at)
+  expect flight.moth_at(1.5).at.distance_to((places[1] + places[2]) / 2.0) < 1e-9
+  expect flight.moth_at(-3.0).at == places[0] and flight.moth_at(9.0).at == places[2]
 }

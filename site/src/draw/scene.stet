@@ -1,0 +1,39 @@
+// Puts a whole picture of the garden together.
+import browser
+
+import ../rules/flight { Flight }
+import ../rules/point { Point }
+import ./camera { Camera }
+import ./foliage { Foliage }
+import ./moths { draw_moth, wingbeat }
+import ./pen { Color, Pen, glow, placed }
+
+const night_sky = "#070b16"
+const moonlight = Color { hue: 215, saturation: 70, lightness: 70 }
+const player_color = Color { hue: 250, saturation: 22, lightness: 82 }
+
+// One frame of one canvas. `time` is in ticks, and may fall between two.
+pub data Scene { pen: Pen, size: Point, camera: Camera, time: F64 }
+
+// The garden as the moth knows it.
+pub fn Scene.draw_dark(self, flight: Flight, foliage: Foliage) {
+  @draw_ground(foliage)
+  @in_garden(() => @draw_player(flight))
+}
+
+fn Scene.in_garden(self, draw: fn()) {
+  placed(@pen, @camera.to_screen(Point {}, @size), 0.0, @camera.zoom, draw)
+}
+
+fn Scene.draw_ground(self, foliage: Foliage) {
+  @pen.fill_style = night_sky
+  @pen.fill_rect(0, 0, @size.x, @size.y)
+  (from, to) = (@camera.to_garden(Point {}, @size), @camera.to_garden(@size, @size))
+  @in_garden(() => foliage.draw(@pen, from, to, @time))
+}
+
+fn Scene.draw_player(self, flight: Flight) {
+  moth = flight.moth_at(@time)
+  glow(@pen, moth.at, 150.0, moonlight, 0.12)
+  placed(@pen, moth.at, moth.lean(), 1.0, () => draw_moth(@pen, player_color, wingbeat(@time, 0.5)))
+}
