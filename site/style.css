@@ -21,3 +21,20 @@ canvas {
   width: 100%;
   height: 100%;
 }
+
+h1,
+h2 {
+  font-weight: 400;
+}
+
+em {
+  color: var(--gold);
+}
+
+.eyebrow {
+  display: block;
+  color: var(--soft);
+  font: 600 0.7rem / 1.5 var(--font-sans);
+  letter-spacing: 0.14em;
+  text-transform: uppercase;
+}

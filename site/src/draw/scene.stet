@@ -1,12 +1,13 @@
 // Puts a whole picture of the garden together.
 import browser
 
+import ../rules/controls { Stick, stick_reach }
 import ../rules/flight { Flight }
 import ../rules/point { Point }
 import ./camera { Camera }
 import ./foliage { Foliage }
 import ./moths { draw_moth, wingbeat }
-import ./pen { Color, Pen, glow, placed }
+import ./pen { Color, Pen, disc, glow, placed }
 
 const night_sky = "#070b16"
 const moonlight = Color { hue: 215, saturation: 70, lightness: 70 }
@@ -19,6 +20,13 @@ pub data Scene { pen: Pen, size: Point, camera: Camera, time: F64 }
 pub fn Scene.draw_dark(self, flight: Flight, foliage: Foliage) {
   @draw_ground(foliage)
   @in_garden(() => @draw_player(flight))
+}
+
+pub fn Scene.draw_stick(self, stick: Stick) {
+  @pen.fill_style = moonlight.css(0.1)
+  disc(@pen, stick.center, stick_reach + 22.0)
+  @pen.fill_style = moonlight.css(0.3)
+  disc(@pen, stick.center + stick.tilt() * stick_reach, 18.0)
 }
 
 fn Scene.in_garden(self, draw: fn()) {

@@ -1,0 +1,64 @@
+// The flight that's under way, and what the player is doing to it.
+import ./rules/controls { Controls }
+import ./rules/flight { Flight }
+import ./rules/garden { Garden }
+import ./rules/point { Point }
+
+// The wind waits while the game is `ready`, until the player first steers.
+pub type Phase = ready | flying | paused | over
+
+pub var phase = Phase.ready
+pub var flight = Flight(Garden(:hello, 1))
+pub var controls = Controls()
+
+// The time to draw, in ticks. The flight is kept up to one tick ahead of it.
+pub var time = 0.0
+
+pub fn advance(ticks: F64) {
+  steering = @controls.steering()
+  if @phase == :ready and steering.cast.abs() + steering.surge.abs() > 0.2 { @phase = :flying }
+  if @phase != :flying { return }
+
+  @time += ticks
+  while F64(@flight.tick()) < @time and @flight.ending() is none { @flight.step(steering) }
+  if @flight.ending() is not none { @phase = :over }
+}
+
+// A key that's let go in a dialog or another window is never reported, so this lets go of them all.
+pub fn pause() {
+  @controls = Controls()
+  if @phase == :flying { @phase = :paused }
+}
+
+pub fn resume() {
+  if @phase == :paused { @phase = :flying }
+}
+
+task pause_when_away {
+  loop {
+    await Window.wait_for(["blur", "visibilitychange"])
+    pause()
+  }
+}
+
+pub fn press_key(event: KeyEvent) {
+  if @phase is not (:ready | :flying) or event.ctrl or event.meta or event.alt { return }
+  if event.key == "Escape" and not event.repeat {
+    event.prevent_default()
+    pause()
+  } else if @controls.press_key(event.code) {
+    event.prevent_default()
+  }
+}
+
+pub fn release_key(event: KeyEvent) { @controls.release_key(event.code) }
+
+pub fn press_pointer(event: PointerEvent) {
+  if event.button == 0 { @controls.press_pointer(event.id, Point(event.x, event.y)) }
+}
+
+pub fn move_pointer(event: PointerEvent) {
+  @controls.move_pointer(event.id, Point(event.x, event.y))
+}
+
+pub fn release_pointer(event: PointerEvent) { @controls.release_pointer(event.id) }

@@ -1,0 +1,102 @@
+.flying {
+  position: fixed;
+  inset: 0;
+  user-select: none;
+  -webkit-user-select: none;
+}
+
+canvas {
+  touch-action: none;
+}
+
+/* A drag may start on any of the words that lie over the canvas. */
+header,
+.instructions {
+  position: absolute;
+  inset-inline: 0;
+  pointer-events: none;
+}
+
+header {
+  display: flex;
+  align-items: center;
+  gap: 0.4rem;
+  padding: 0.9rem clamp(0.9rem, 2.5vw, 1.75rem);
+}
+
+header button {
+  pointer-events: auto;
+}
+
+h1 {
+  flex: 1;
+  font-size: 1.3rem;
+}
+
+[role="timer"] {
+  margin-inline-end: 0.4rem;
+  color: var(--soft);
+  font-variant-numeric: tabular-nums;
+}
+
+.late {
+  color: #ffb199;
+}
+
+.instructions {
+  bottom: 0;
+  display: grid;
+  gap: 0.7rem;
+  padding: 6vh 1.25rem 6vh;
+  background: linear-gradient(transparent, #070b16e8 35%);
+  color: var(--soft);
+  font-size: 1rem;
+  text-align: center;
+  text-wrap: balance;
+}
+
+.lead {
+  color: var(--foreground);
+  font: clamp(1.25rem, min(3vw, 5vh), 1.9rem) / 1.25 var(--font-heading);
+}
+
+.keys {
+  display: flex;
+  flex-wrap: wrap;
+  align-items: center;
+  justify-content: center;
+  gap: 0.5rem 1.75rem;
+  margin: 0.4rem 0 0;
+  padding: 0;
+}
+
+.keys li {
+  display: flex;
+  align-items: center;
+  gap: 0.4rem;
+  margin: 0;
+}
+
+kbd {
+  display: grid;
+  place-items: center;
+  width: 2rem;
+  height: 2rem;
+  color: var(--foreground);
+  font-size: 1.1rem;
+}
+
+.fingers {
+  display: none;
+  color: var(--foreground);
+}
+
+@media (pointer: coarse) {
+  .keys {
+    display: none;
+  }
+
+  .fingers {
+    display: block;
+  }
+}

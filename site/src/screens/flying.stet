@@ -1,0 +1,72 @@
+// The screen that the game is played on.
+import browser
+import icons { Icon }
+import widgets/dialog
+
+import ../draw/camera { Camera }
+import ../draw/foliage { Foliage }
+import ../draw/pen { animate }
+import ../draw/scene { Scene }
+import ../game
+import ../rules/flight { dawn_tick }
+import ../rules/puff { ticks_per_second }
+
+live night = game.flight.garden.night
+live seconds_to_dawn = (dawn_tick - game.flight.tick()).ceil_div(ticks_per_second)
+
+fn play(canvas: HTMLCanvasElement) {
+  foliage = Foliage()
+  await animate(canvas, (pen, size, ticks) => {
+    game.advance(ticks)
+    camera = Camera.following(game.flight, game.time, size)
+    scene = Scene { pen, size, camera, time: game.time }
+    scene.draw_dark(game.flight, foliage)
+    if game.controls.stick is some(stick) { scene.draw_stick(stick) }
+  })
+}
+
+pub view Flying() {
+  <section class="flying">
+    <canvas
+      role="img"
+      aria-label="Your moth, in a dark garden"
+      on.mount={await play(element)}
+      on.pointerdown={game.press_pointer(event)}
+      on.pointermove={game.move_pointer(event)}
+      on.pointerup={game.release_pointer(event)}
+      on.pointercancel={game.release_pointer(event)}
+    ></canvas>
+    <header>
+      <h1><small class="eyebrow">"Night {@night.number()} "</small>{@night.title}</h1>
+      <p role="timer" class.late={@seconds_to_dawn <= 15}>"Dawn in {@seconds_to_dawn} s"</p>
+      <button class="ghost icon" aria-label="Pause" on.click={game.pause()}>
+        <Icon name={icons.pause}/>
+      </button>
+    </header>
+    if game.phase == :ready { <Instructions/> }
+    if game.phase == :paused { <Paused/> }
+  </section>
+}
+
+view Instructions() {
+  <div class="instructions">
+    <p class="lead">"Someone is speaking, far upwind. Follow the " <em>"gold"</em> "."</p>
+    <p>"When only one antenna glows, lean that way. When neither does, cast from side to side."</p>
+    <ul class="keys">
+      <li><kbd>"↑"</kbd>"hold to surge"</li>
+      <li><kbd>"←"</kbd><kbd>"→"</kbd>"cast"</li>
+      <li><kbd>"↓"</kbd>"drop back"</li>
+      <li>"or drag anywhere"</li>
+    </ul>
+    <p class="fingers">"Drag up and hold to surge. Drag sideways to cast."</p>
+  </div>
+}
+
+view Paused() {
+  <dialog.Dialog aria-label="Paused" on.close={game.resume()}>
+    <div class="stack">
+      <h2>"The wind holds its breath"</h2>
+      <button class="primary" on.click={game.resume()}>"Fly on"</button>
+    </div>
+  </dialog.Dialog>
+}
