@@ -23,6 +23,13 @@ canvas {
 }
 
 h1,
+h2,
+h3,
+p {
+  margin: 0;
+}
+
+h1,
 h2 {
   font-weight: 400;
 }

@@ -2,7 +2,7 @@
 import browser
 import math { pi, tau }
 
-import ../rules/moth { antenna_offset }
+import ../rules/moth { Antenna, antenna_offset }
 import ../rules/point { Point }
 import ./pen { Color, Pen, disc }
 
@@ -12,9 +12,9 @@ const veins = "M3 -4 Q22 -10 42 -6 M3 -2 Q22 -2 39 4 M3 0 Q18 7 33 13 M38 -12 Q3
 
 // `spread` is how open its wings are, from 0 to 1.
 pub fn draw_moth(pen: Pen, color: Color, spread: F64) {
-  for side in [-1.0, 1.0] {
+  for side in Antenna.all {
     pen.save()
-    pen.scale(side * (0.55 + 0.45 * spread), 1)
+    pen.scale(side.sign * (0.55 + 0.45 * spread), 1)
     draw_wings(pen, color)
     pen.restore()
     draw_antenna(pen, side, color.lighter(6))
@@ -61,10 +61,10 @@ fn draw_body(pen: Pen, color: Color) {
   for x in [-3.0, 3.0] { disc(pen, Point(x, -12.0), 1.5) }
 }
 
-// A feather that fills the circle in which the rules say an antenna feels. `side` is -1 or 1.
-pub fn draw_antenna(pen: Pen, side: F64, color: Color) {
-  root = Point(2.0 * side, -14.0)
-  along = (Point(antenna_offset.x * side, antenna_offset.y) - root) * 1.42
+// A feather that fills the circle in which the rules say an antenna feels.
+pub fn draw_antenna(pen: Pen, antenna: Antenna, color: Color) {
+  root = Point(2.0 * antenna.sign, -14.0)
+  along = (Point(antenna_offset.x * antenna.sign, antenna_offset.y) - root) * 1.42
   pen.stroke_style = color.css(0.9)
   pen.line_width = 0.55
   pen.begin_path()

@@ -8,6 +8,9 @@ import ../rules/speaker { Speaker }
 
 pub type Pen = CanvasRenderingContext2D
 
+pub const serif =
+  `"Iowan Old Style", "Palatino Linotype", Palatino, Georgia, "Liberation Serif", serif`
+
 // A hidden tab gets no frames, so a longer gap than this counts as this.
 const longest_frame_ms = 250.0
 

@@ -4,6 +4,7 @@ import browser
 import ../rules/controls { Stick, stick_reach }
 import ../rules/flight { Flight }
 import ../rules/point { Point }
+import ./brushes { draw_dust, draw_words, light_antennae }
 import ./camera { Camera }
 import ./foliage { Foliage }
 import ./moths { draw_moth, wingbeat }
@@ -19,7 +20,11 @@ pub data Scene { pen: Pen, size: Point, camera: Camera, time: F64 }
 // The garden as the moth knows it.
 pub fn Scene.draw_dark(self, flight: Flight, foliage: Foliage) {
   @draw_ground(foliage)
-  @in_garden(() => @draw_player(flight))
+  @in_garden(() => {
+    draw_dust(@pen, flight.trail, @time)
+    @draw_player(flight)
+    draw_words(@pen, flight.transcript(), flight.moth_at(@time), @time)
+  })
 }
 
 pub fn Scene.draw_stick(self, stick: Stick) {
@@ -44,4 +49,5 @@ fn Scene.draw_player(self, flight: Flight) {
   moth = flight.moth_at(@time)
   glow(@pen, moth.at, 150.0, moonlight, 0.12)
   placed(@pen, moth.at, moth.lean(), 1.0, () => draw_moth(@pen, player_color, wingbeat(@time, 0.5)))
+  light_antennae(@pen, flight.trail, moth, @time)
 }

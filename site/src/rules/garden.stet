@@ -34,7 +34,7 @@ pub fn Garden.new(night: Night, seed: Int) -> Garden {
   var meddlers = List<Plume>()
   var side = if rng.chance(0.5) { 1.0 } else { -1.0 }
   for i, part in script.meddlers {
-    y = 1450.0 - 1370.0 * (F64(i) + 0.4 * rng.float()) / (F64(script.meddlers.size) - 0.6)
+    y = 1250.0 - 1170.0 * (F64(i) + 0.4 * rng.float()) / (F64(script.meddlers.size) - 0.6)
     slant = side * (0.42 + 0.16 * rng.float())
     meddlers.push(meddler(part, admirer, y, slant, rng.below(1_000_000)))
     side = -side

@@ -8,7 +8,7 @@ pub const antenna_radius = 11.0
 pub const antenna_offset = Point(21.0, -27.0)
 
 // Speeds are in garden units for each tick.
-const cast_speed = 2.9
+const cast_speed = 2.4
 const surge_speed = 1.75
 const drop_speed = 1.9
 
@@ -18,7 +18,10 @@ const agility = 0.11
 // How far the moth leans into a full cast, in radians.
 const most_lean = 0.3
 
-pub type Antenna = left | right
+pub table Antenna | sign: F64 {
+  left            | -1.0
+  right           | 1.0
+}
 
 // What the player asks for. Each is from -1 to 1, where 1 is to the right, or upwind.
 pub data Steering { cast: F64 = 0.0, surge: F64 = 0.0 }
@@ -28,8 +31,7 @@ pub data Moth { at: Point, velocity: Point = Point {} }
 pub fn Moth.lean(self) -> F64 { most_lean * @velocity.x / cast_speed }
 
 pub fn Moth.antenna(self, antenna: Antenna) -> Point {
-  across = if antenna == :left { -antenna_offset.x } else { antenna_offset.x }
-  @at + Point(across, antenna_offset.y).rotated(@lean())
+  @at + Point(antenna.sign * antenna_offset.x, antenna_offset.y).rotated(@lean())
 }
 
 // Flies for one tick, staying between (0, 0) and `far_corner`.

@@ -16,8 +16,8 @@ test "a moth that isn't steered hovers, with an antenna ahead of it on each side
 test "it surges upwind, drops back and casts to either side" {
   expect after(60, Steering { surge: 1.0 }).at.y < 420.0
   expect after(60, Steering { surge: -1.0 }).at.y > 580.0
-  expect after(60, Steering { cast: -1.0 }).at.x < 360.0
-  expect after(60, Steering { cast: 1.0 }).at.x > 640.0
+  expect after(60, Steering { cast: -1.0 }).at.x < 380.0
+  expect after(60, Steering { cast: 1.0 }).at.x > 620.0
 }
 
 test "it leans into a cast, which puts the far antenna ahead" {

@@ -25,7 +25,7 @@ table fresh_strength(role: Role) -> u16 {
 // How many ticks a puff lasts.
 pub table lifetime(role: Role) -> u16 {
   :admirer          => 1260
-  :flower or :rival => 560
+  :flower or :rival => 480
 }
 
 // Rivals are casting too, so their plumes zigzag.
@@ -93,5 +93,5 @@ fn Plume.puff(self, number: Int, age: u16, tick: Int) -> Puff {
 // How far a knot would be from the middle of the plume, if it were completely scattered.
 fn Plume.straying(self, number: Int, knot: Int) -> Point {
   curl = (F64(knot) * 1.1 + 9.0 * jitter(@seed + 1, number)).sin()
-  Point(42.0 * jitter(@seed, number) + 17.0 * curl, 18.0 * jitter(@seed + 2, number))
+  Point(42.0 * jitter(@seed, number) + 17.0 * curl, 10.0 * jitter(@seed + 2, number))
 }

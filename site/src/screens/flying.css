@@ -9,10 +9,21 @@ canvas {
   touch-action: none;
 }
 
+.flying::before {
+  content: "";
+  position: absolute;
+  z-index: 1;
+  inset: 0;
+  background: radial-gradient(ellipse at center, transparent 25%, #04060dcc);
+  pointer-events: none;
+}
+
 /* A drag may start on any of the words that lie over the canvas. */
 header,
+footer,
 .instructions {
   position: absolute;
+  z-index: 2;
   inset-inline: 0;
   pointer-events: none;
 }
@@ -41,6 +52,30 @@ h1 {
 
 .late {
   color: #ffb199;
+}
+
+footer {
+  bottom: 0;
+  padding: 2rem 1.25rem 3vh;
+  background: linear-gradient(transparent, #070b16e0 55%);
+  text-align: center;
+}
+
+[role="status"] {
+  font-size: 1rem;
+}
+
+/* The newest lines stay in view, and older ones fade out at the top. */
+.transcript {
+  display: flex;
+  flex-direction: column;
+  justify-content: flex-end;
+  max-width: 42rem;
+  height: min(4.2em, 15vh);
+  margin: 0.5rem auto 0;
+  overflow: hidden;
+  font: italic clamp(1.1rem, 2.2vw, 1.55rem) / 1.4 var(--font-heading);
+  mask-image: linear-gradient(transparent, black 40%);
 }
 
 .instructions {

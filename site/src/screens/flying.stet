@@ -9,10 +9,14 @@ import ../draw/pen { animate }
 import ../draw/scene { Scene }
 import ../game
 import ../rules/flight { dawn_tick }
+import ../rules/hearing { Whiff }
+import ../rules/hint { hint_for }
 import ../rules/puff { ticks_per_second }
 
 live night = game.flight.garden.night
 live seconds_to_dawn = (dawn_tick - game.flight.tick()).ceil_div(ticks_per_second)
+live transcript: List<Whiff> = game.flight.transcript()
+live hint = hint_for(game.flight)
 
 fn play(canvas: HTMLCanvasElement) {
   foliage = Foliage()
@@ -43,7 +47,7 @@ pub view Flying() {
         <Icon name={icons.pause}/>
       </button>
     </header>
-    if game.phase == :ready { <Instructions/> }
+    if game.phase == :ready { <Instructions/> } else { <Transcript/> }
     if game.phase == :paused { <Paused/> }
   </section>
 }
@@ -60,6 +64,21 @@ view Instructions() {
     </ul>
     <p class="fingers">"Drag up and hold to surge. Drag sideways to cast."</p>
   </div>
+}
+
+view Transcript() {
+  <footer>
+    <p role="status">{@hint?.text else ""}</p>
+    <div class="transcript">
+      <p role="log" aria-label="Words heard">
+        for whiff in @transcript key whiff.start {
+          <span style.color="hsl({whiff.speaker().hue} 90% 78% / {whiff.strongest.puff.clarity()})">
+            "{whiff.word()} "
+          </span>
+        }
+      </p>
+    </div>
+  </footer>
 }
 
 view Paused() {

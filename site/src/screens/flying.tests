@@ -1,6 +1,12 @@
 import test_tabs { BrowserTab, css, role, wait }
 
 import ../playing { open_garden }
+import ../rules/flight { Flight }
+import ../rules/garden { Garden }
+import ../rules/moth { Antenna, Steering }
+import ../rules/point { Point }
+import ../rules/speaker { Speaker }
+import ../draw/camera { Camera }
 
 with test_tabs
 
@@ -55,4 +61,59 @@ test "Escape, the button and leaving the tab each stop the clock" {
   expect timer(tab) == "Dawn in 89 s"
   wait(1s)
   expect timer(tab) == "Dawn in 88 s"
+}
+
+test "a moth that surges from the start hears the first words in order" {
+  tab = open_garden()
+  tab.key_down("up")
+  wait(2500ms)
+  expect tab.texts(role(:log)) == ["Dearest stranger, I have"]
+}
+
+test "a moth that leaves the plume hears nothing, and is told to cast" {
+  tab = open_garden()
+  tab.key_down("d")
+  tab.key_down("s")
+  wait(4s)
+  expect tab.count(css("[role=log] span")) == 0
+  expect tab.has_text(role(:status), "You’ve lost the thread.")
+}
+
+// Tells Luna's gold and Lavender's violet from the dark.
+fn scent_shown(tab: BrowserTab, flight: Flight, place: Point) -> Speaker? {
+  size = Point(1280.0, 800.0)
+  at = Camera.following(flight, F64(flight.tick()), size).to_screen(place, size)
+  color = tab.color_at(css("canvas"), at.x, at.y)
+  if color.r > color.b { :luna } else if color.r > color.g + 10 { :lavender } else { none }
+}
+
+test "scent shows on an antenna that it touches, and not in the air ahead" {
+  tab = open_garden()
+  wait(1s)
+  tab.key_down("up")
+  var flight = Flight(Garden(:hello, 1)), lit = 0, unlit = 0
+  for _ in 0..20 {
+    wait(250ms)
+    for _ in 0..15 { flight.step(Steering { surge: 1.0 }) }
+    now = flight.trail[flight.tick()]
+    for antenna in Antenna.all {
+      shown = scent_shown(tab, flight, now.moth.antenna(antenna) + Point(0.0, -12.0))
+      lately = flight.trail[flight.tick() - 15..].flat_map(instant => instant.touches)
+      felt = now.touches.filter(touch => touch.side.includes(antenna))
+      if felt.max_by(touch => touch.puff.strength) is some(strongest) {
+        expect shown == strongest.puff.id.speaker
+        lit += 1
+      } else if not lately.any(touch => touch.side.includes(antenna)) {
+        expect shown is none
+        unlit += 1
+      }
+    }
+
+    for puff in flight.garden.air_at(flight.tick()) {
+      is_just_ahead = 80.0 < now.moth.at.y - puff.knots[0].y < 180.0
+      if is_just_ahead { expect scent_shown(tab, flight, puff.knots[0]) is none }
+    }
+  }
+
+  expect lit > 5 and unlit > 5
 }

@@ -1,0 +1,22 @@
+import ./flying { flown_straight }
+import ./garden { Garden }
+import ./moth { Steering }
+
+fn hovering_in(garden: Garden) -> Hint? {
+  var flight = Flight(garden)
+  for _ in 0..200 { flight.step(Steering {}) }
+  hint_for(flight)
+}
+
+test "there's no hint at the start, or in the admirer's plume" {
+  expect hint_for(Flight(Garden(:hello, 1))) is none
+  expect hovering_in(Garden(:hello, 1)) is none
+}
+
+test "the hint fits the way that the moth is lost" {
+  expect hint_for(flown_straight(:hello, 1, Steering { cast: 1.0 })) == :cast
+  expect hint_for(flown_straight(:hello, 1, Steering { cast: 1.0, surge: 1.0 })) == :overshot
+  garden = Garden(:hello, 1)
+  expect hovering_in(Garden { ..garden, start: garden.meddlers[0].middle_at(0, 30) })
+    == :wrong_scent
+}
