@@ -84,3 +84,7 @@ test "between two ticks the moth is between two places, and outside the flight i
   expect flight.moth_at(1.5).at.distance_to((places[1] + places[2]) / 2.0) < 1e-9
   expect flight.moth_at(-3.0).at == places[0] and flight.moth_at(9.0).at == places[2]
 }
+
+test "flying straight upwind doesn't find the admirer" {
+  expect flown_straight(:hello, each(0..8), Steering { surge: 1.0 }).ending() == :dawn
+}

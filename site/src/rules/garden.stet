@@ -11,7 +11,7 @@ pub const garden_size = Point(1600.0, 2440.0)
 const admirer_line = 30.0
 const start_line = 2370.0
 
-// The first word reaches the antennae at about this line, so the moth starts straight behind it.
+// The first word reaches the antennae at about this line.
 const greeting_line = 2290.0
 
 // About how far upwind a player gets in a tick.
@@ -22,30 +22,43 @@ pub data Garden { night: Night, admirer: Plume, meddlers: List<Plume>, start: Po
 pub fn Garden.new(night: Night, seed: Int) -> Garden {
   var rng = random.new(seed)
   script = night.script()
-  admirer = Plume {
-    speaker: script.message.speaker,
-    words: script.message.words(),
-    home: Point(garden_size.x * (0.38 + 0.24 * rng.float()), admirer_line),
-    slant: 0.0,
-    gustiness: night.gustiness,
-    seed: rng.below(1_000_000),
-  }
+
+  // The moth starts well to one side of the admirer, so flying straight never finds her.
+  aside = (if rng.chance(0.5) { 1.0 } else { -1.0 }) * (110.0 + 80.0 * rng.float())
+  start = Point(garden_size.x / 2.0 + aside, start_line)
+  home = Point(garden_size.x / 2.0 - aside, admirer_line)
+  admirer = admirer_plume(night, home, start, rng.below(1_000_000))
 
   var meddlers = List<Plume>()
   var side = if rng.chance(0.5) { 1.0 } else { -1.0 }
   for i, part in script.meddlers {
     y = 1250.0 - 1170.0 * (F64(i) + 0.4 * rng.float()) / (F64(script.meddlers.size) - 0.6)
     slant = side * (0.42 + 0.16 * rng.float())
-    meddlers.push(meddler(part, admirer, y, slant, rng.below(1_000_000)))
+    meddlers.push(meddler_plume(part, admirer, y, slant, rng.below(1_000_000)))
     side = -side
   }
 
-  greeting = course_at(admirer, greeting_line, ticks_to_go(greeting_line - front_line, wind_speed))
-  Garden { night, admirer, meddlers, start: Point(greeting.x, start_line) }
+  Garden { night, admirer, meddlers, start }
+}
+
+// Slants the plume so that its first word comes straight to the moth.
+fn admirer_plume(night: Night, home: Point, start: Point, seed: Int) -> Plume {
+  part = night.script().message
+  straight = Plume {
+    speaker: part.speaker,
+    words: part.words(),
+    home,
+    slant: 0.0,
+    gustiness: night.gustiness,
+    seed,
+  }
+
+  greeting = course_at(straight, greeting_line, ticks_to_go(greeting_line - front_line, wind_speed))
+  Plume { ..straight, slant: (start.x - greeting.x) / (greeting.y - home.y) }
 }
 
 // Stands to one side of the admirer's plume, and aims to cross it as the player goes by.
-fn meddler(part: Part, admirer: Plume, y: F64, slant: F64, seed: Int) -> Plume {
+fn meddler_plume(part: Part, admirer: Plume, y: F64, slant: F64, seed: Int) -> Plume {
   // The admirer's scent is stronger upwind, so a meddler there has to stand closer to compete.
   distance = 270.0 + 0.18 * y
   crossing_line = y + distance
