@@ -1,8 +1,9 @@
 import ./game
+import ./screens/arrival { Arrival }
 import ./screens/flying { Flying }
 
 view Page() {
   <main class="dark" on.keydown={game.press_key(event)} on.keyup={game.release_key(event)}>
-    <Flying/>
+    if game.phase == :over { <Arrival/> } else { <Flying/> }
   </main>
 }

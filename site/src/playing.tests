@@ -1,9 +1,40 @@
 // Helpers for the page's tests.
-import test_tabs { BrowserTab, open_tab }
+import test_tabs { BrowserTab, open_tab, wait }
+
+import ./rules/flight { Flight }
+import ./rules/garden { Garden }
+import ./rules/moth { Steering }
 
 // Opens the first night's garden number 1. Few frames make a long flight quick to test.
 pub fn open_garden() -> BrowserTab {
   tab = open_tab("/")
   tab.set_frame_rate(4)
+  wait(1s)
   tab
+}
+
+// A clumsy way to the admirer in that garden. It surges all the way, and each leg has its seconds
+// and whether it also casts to the right.
+const route = [(13, false), (1, true), (4, false), (1, true), (4, false)]
+
+pub fn fly_route(tab: BrowserTab) {
+  tab.key_down("up")
+  for (seconds, is_casting) in route {
+    if is_casting { tab.key_down("right") }
+    wait(1s * seconds)
+    if is_casting { tab.key_up("right") }
+  }
+
+  tab.key_up("up")
+}
+
+// The same flight, made without the page.
+pub fn route_flight() -> Flight {
+  var flight = Flight(Garden(:hello, 1))
+  for (seconds, is_casting) in route {
+    steering = Steering { cast: if is_casting { 1.0 } else { 0.0 }, surge: 1.0 }
+    for _ in 0..60 * seconds { flight.step(steering) }
+  }
+
+  flight
 }

@@ -1,5 +1,6 @@
 // Which part of the garden a canvas shows.
 import ../rules/flight { Flight }
+import ../rules/garden { garden_size }
 import ../rules/point { Point }
 
 // `center` is the place in the garden at the middle of the canvas. `zoom` is pixels to a unit.
@@ -10,6 +11,25 @@ pub fn Camera.following(flight: Flight, time: F64, size: Point) -> Camera {
   var center = Point {}
   for i in 0..10 { center += flight.moth_at(time - 4.0 * F64(i)).at / 10.0 }
   Camera { center: center - Point(0.0, 10.0), zoom: min(size.x / 330.0, size.y / 440.0) }
+}
+
+// Takes in the garden's length, and as much of its width as anyone was in.
+pub fn Camera.over_all(flight: Flight, size: Point) -> Camera {
+  var left = flight.garden.start.x, right = left
+  for x in flight.trail.map(it => it.moth.at.x) + flight.garden.plumes().map(it => it.home.x) {
+    left = min(left, x)
+    right = max(right, x)
+  }
+
+  zoom = min(size.x / (right - left + 500.0), max(size.y - 56.0, 1.0) / garden_size.y)
+  Camera { center: Point(left + right, garden_size.y - 60.0) / 2.0, zoom }
+}
+
+// Easing the height, and not the zoom, keeps what's being approached in view.
+pub fn Camera.eased_toward(self, target: Camera, ticks: F64) -> Camera {
+  share = 1.0 - (-ticks / 24.0).exp()
+  height = 1.0 / @zoom + (1.0 / target.zoom - 1.0 / @zoom) * share
+  Camera { center: @center + (target.center - @center) * share, zoom: 1.0 / height }
 }
 
 pub fn Camera.to_screen(self, at: Point, size: Point) -> Point {

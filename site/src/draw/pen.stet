@@ -26,6 +26,8 @@ pub fn animate(canvas: HTMLCanvasElement, paint: fn(Pen, Point, F64)) {
   }
 }
 
+pub fn prefers_stillness() -> Bool { Window.matches_media("(prefers-reduced-motion: reduce)") }
+
 fn fit(canvas: HTMLCanvasElement, pen: Pen) -> Point {
   size = Point(F64(max(canvas.client_width, 1)), F64(max(canvas.client_height, 1)))
   ratio = min(window.device_pixel_ratio, 2.0)

@@ -33,7 +33,7 @@ pub fn Garden.new(night: Night, seed: Int) -> Garden {
   var side = if rng.chance(0.5) { 1.0 } else { -1.0 }
   for i, part in script.meddlers {
     y = 1250.0 - 1170.0 * (F64(i) + 0.4 * rng.float()) / (F64(script.meddlers.size) - 0.6)
-    slant = side * (0.42 + 0.16 * rng.float())
+    slant = side * (0.5 + 0.16 * rng.float())
     meddlers.push(meddler_plume(part, admirer, y, slant, rng.below(1_000_000)))
     side = -side
   }
@@ -60,7 +60,7 @@ fn admirer_plume(night: Night, home: Point, start: Point, seed: Int) -> Plume {
 // Stands to one side of the admirer's plume, and aims to cross it as the player goes by.
 fn meddler_plume(part: Part, admirer: Plume, y: F64, slant: F64, seed: Int) -> Plume {
   // The admirer's scent is stronger upwind, so a meddler there has to stand closer to compete.
-  distance = 270.0 + 0.18 * y
+  distance = 330.0 + 0.16 * y
   crossing_line = y + distance
   crossing = course_at(admirer, crossing_line, ticks_to_go(start_line - crossing_line, usual_pace))
   Plume {

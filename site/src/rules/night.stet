@@ -4,11 +4,11 @@ import ./speaker { Speaker }
 
 // `gustiness` scales how far the plumes swing from side to side.
 pub table Night | title: Str     | weather: Str      | gustiness: F64 {
-  hello         | "The Hello"    | "Barely a breeze" | 0.7
-  poem          | "The Poem"     | "A wandering air" | 0.85
-  apology       | "The Apology"  | "Unsettled"       | 1.0
-  plan          | "The Plan"     | "Gusty"           | 1.15
-  question      | "The Question" | "Half a gale"     | 1.3
+  hello         | "The Hello"    | "Barely a breeze" | 1.0
+  poem          | "The Poem"     | "A wandering air" | 1.15
+  apology       | "The Apology"  | "Unsettled"       | 1.3
+  plan          | "The Plan"     | "Gusty"           | 1.45
+  question      | "The Question" | "Half a gale"     | 1.6
 }
 
 pub fn Night.number(self) -> Int { Int(self) + 1 }

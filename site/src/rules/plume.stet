@@ -25,7 +25,7 @@ table fresh_strength(role: Role) -> u16 {
 // How many ticks a puff lasts.
 pub table lifetime(role: Role) -> u16 {
   :admirer          => 1260
-  :flower or :rival => 480
+  :flower or :rival => 620
 }
 
 // Rivals are casting too, so their plumes zigzag.

@@ -4,6 +4,7 @@ import icons { Icon }
 import widgets/dialog
 
 import ../draw/camera { Camera }
+import ../draw/dark { draw_dark }
 import ../draw/foliage { Foliage }
 import ../draw/pen { animate }
 import ../draw/scene { Scene }
@@ -24,7 +25,7 @@ fn play(canvas: HTMLCanvasElement) {
     game.advance(ticks)
     camera = Camera.following(game.flight, game.time, size)
     scene = Scene { pen, size, camera, time: game.time }
-    scene.draw_dark(game.flight, foliage)
+    draw_dark(scene, game.flight, foliage)
     if game.controls.stick is some(stick) { scene.draw_stick(stick) }
   })
 }

@@ -89,7 +89,6 @@ fn scent_shown(tab: BrowserTab, flight: Flight, place: Point) -> Speaker? {
 
 test "scent shows on an antenna that it touches, and not in the air ahead" {
   tab = open_garden()
-  wait(1s)
   tab.key_down("up")
   var flight = Flight(Garden(:hello, 1)), lit = 0, unlit = 0
   for _ in 0..20 {

@@ -1,0 +1,82 @@
+// Writes each speaker's name and each puff's word beside them, wherever there's room.
+import browser
+
+import ../rules/garden { Garden }
+import ../rules/point { Point }
+import ../rules/puff { Puff }
+import ./pen { Color, Pen, serif }
+import ./scene { Scene, night_sky }
+
+// From farther away than this, words would hide the plumes.
+const least_zoom_for_words = 0.21
+
+// `gap` is how far to the right of `at` it would like to be, or to the left if it's negative.
+data Label { text: Str, at: Point, gap: F64, color: Text }
+
+// The part of the canvas that a label has taken.
+data Space { center: Point, size: Point }
+
+// `figure_radius` is how large the speakers are drawn, in pixels.
+pub fn draw_labels(scene: Scene, garden: Garden, tick: Int, air: [Puff], figure_radius: F64) {
+  (pen, zoom) = (scene.pen, scene.camera.zoom)
+  var taken = List<Space>()
+
+  pen.font = "600 13px system-ui, sans-serif"
+  for plume in garden.plumes() {
+    at = scene.to_screen(plume.source_at(tick))
+    gap = if plume.slant > 0.0 { -figure_radius } else { figure_radius }
+    color = Color.of(plume.speaker).lighter(12).css()
+    place(pen, Label { text: plume.speaker.title, at, gap, color }, 13.0, edit taken)
+    taken.push(Space { center: at, size: Point(1.5, 1.3) * figure_radius })
+  }
+
+  if zoom < least_zoom_for_words { return }
+  height = (11.0 + 8.0 * zoom).round()
+  pen.font = "italic {height}px {serif}"
+  for puff in air {
+    at = scene.to_screen(puff.knots[puff.knots.size / 2])
+    gap = open_side(puff, air) * (puff.radius * zoom + 9.0)
+    color = Color.of(puff.id.speaker).lighter(12).css(puff.clarity())
+    place(pen, Label { text: puff.word, at, gap, color }, height, edit taken)
+  }
+}
+
+// Returns 1 if the nearest puff that's level with this one is on its left, and otherwise -1.
+fn open_side(puff: Puff, air: [Puff]) -> F64 {
+  var nearest = F64.infinity()
+  for other in air {
+    if other.id.number != puff.id.number or other.id == puff.id { continue }
+    offset = puff.knots[0].x - other.knots[0].x
+    if offset.abs() < nearest.abs() { nearest = offset }
+  }
+
+  1.0.copysign(nearest)
+}
+
+// Tries the side that the label would like and then the other, and leaves it out if both are taken.
+fn place(pen: Pen, label: Label, height: F64, edit taken: List<Space>) {
+  size = Point(pen.measure_text(label.text).width + 4.0, height)
+  for gap in [label.gap, -label.gap] {
+    space = Space { center: label.at + Point(gap + gap.sign() * size.x / 2.0, 0.0), size }
+    if taken.any(other => other.overlaps(space)) { continue }
+    write_outlined(pen, label.text, space.center, label.color)
+    taken.push(space)
+    return
+  }
+}
+
+fn Space.overlaps(self, other: Space) -> Bool {
+  (apart, reach) = (@center - other.center, (@size + other.size) / 2.0)
+  apart.x.abs() < reach.x and apart.y.abs() < reach.y
+}
+
+fn write_outlined(pen: Pen, text: Str, center: Point, color: Str) {
+  pen.text_align = :center
+  pen.text_baseline = :middle
+  pen.line_join = :round
+  pen.line_width = 3
+  pen.stroke_style = night_sky
+  pen.stroke_text(text, center.x, center.y)
+  pen.fill_style = color
+  pen.fill_text(text, center.x, center.y)
+}

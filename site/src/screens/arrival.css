@@ -1,0 +1,5 @@
+.arrival {
+  position: fixed;
+  inset: 0;
+  display: grid;
+}

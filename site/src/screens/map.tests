@@ -1,0 +1,44 @@
+import test_tabs { BrowserTab, css, wait }
+
+import ../playing { fly_route, open_garden, route_flight }
+import ../rules/point { Point }
+import ../rules/speaker { Speaker }
+
+with test_tabs
+
+// Whose color is brightest at a place: Luna's gold, Gerald's green or Lavender's violet.
+fn speaker_shown(tab: BrowserTab, at: Point) -> Speaker? {
+  color = tab.color_at(css("canvas"), at.x, at.y)
+  brightest = max(color.r, max(color.g, color.b))
+  if brightest < 55 { return none }
+  if brightest == color.r { :luna } else if brightest == color.g { :gerald } else { :lavender }
+}
+
+// Looks for each puff of the air at this tick, apart from those that something else could cover.
+fn expect_air(tab: BrowserTab, tick: Int) {
+  flight = route_flight()
+  box = tab.bounding_box(css("canvas"))
+  size = Point(box.width, box.height)
+  camera = Camera.over_all(flight, size)
+  air = flight.garden.air_at(tick)
+  var found = Set<Speaker>()
+  for puff in air {
+    (at, speaker) = (puff.knots[0], puff.id.speaker)
+    is_crowded = air.any(it => it.id.speaker != speaker and it.knots[0].distance_to(at) < 110.0)
+    if is_crowded or flight.trail.any(it => it.moth.at.distance_to(at) < 25.0) { continue }
+    if flight.trail[tick].moth.at.distance_to(at) < 100.0 { continue }
+    expect speaker_shown(tab, camera.to_screen(at, size)) == speaker
+    found.add(speaker)
+  }
+
+  expect found.size == 3
+  expect speaker_shown(tab, camera.to_screen(Point(1500.0, 2000.0), size)) is none
+}
+
+test "on arrival, the map shows everyone's real puffs" {
+  set_time_limit(120s)
+  tab = open_garden()
+  fly_route(tab)
+  wait(3s)
+  expect_air(tab, route_flight().tick())
+}
