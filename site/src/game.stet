@@ -2,6 +2,7 @@
 import ./rules/controls { Controls }
 import ./rules/flight { Flight }
 import ./rules/garden { Garden }
+import ./rules/night { Night }
 import ./rules/point { Point }
 
 // The wind waits while the game is `ready`, until the player first steers.
@@ -13,6 +14,14 @@ pub var controls = Controls()
 
 // The time to draw, in ticks. The flight is kept up to one tick ahead of it.
 pub var time = 0.0
+
+// Each flight has a garden and a wind of its own.
+pub fn begin(night: Night) {
+  @flight = Flight(Garden(night, Random.below(1_000_000)))
+  @controls = Controls()
+  @time = 0.0
+  @phase = :ready
+}
 
 pub fn advance(ticks: F64) {
   steering = @controls.steering()

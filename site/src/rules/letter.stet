@@ -35,6 +35,16 @@ pub fn Letter.received_lines(self) -> List<List<Whiff>> {
   lines
 }
 
+pub fn line_text(line: [Whiff]) -> Text {
+  line.map(whiff => Text(whiff.word())).join(" ") + trailing_off(line)
+}
+
+// An ellipsis, for a line whose end was missed.
+pub fn trailing_off(line: [Whiff]) -> Text {
+  last = line.last() else return ""
+  if [".", "?", "!"].any(mark => last.word().ends_with(mark)) { "" } else { "…" }
+}
+
 // Which line a word was said in. It keeps counting when the speaker starts again.
 fn Letter.line_number(self, whiff: Whiff) -> Int {
   var words_before = whiff.strongest.puff.id.number, line = 0
@@ -79,8 +89,6 @@ fn Letter.carries(self, touch: Touch, place: Int) -> Bool {
 
 // The question is the line before the signature.
 fn Letter.question_line(self) -> Int { @message.size - 2 }
-
-pub fn Letter.meant_question(self) -> Text { @message[@question_line()].join(" ") }
 
 // The fullest asking of the question that was heard, or the latest of several as full.
 pub fn Letter.received_question(self) -> List<Whiff> {

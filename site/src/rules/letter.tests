@@ -38,7 +38,6 @@ fn muddled() -> Letter {
 test "the received lines break where the speakers' lines do" {
   expect muddled().received_lines().map(text_of) == ["you.", "Will you flex?"]
   expect text_of(muddled().received_question()) == "Will you flex?"
-  expect muddled().meant_question() == "Will you dance?"
 }
 
 test "a meant word is heard, drowned or missed, and a rival's same word doesn't stand in for it" {
@@ -71,4 +70,9 @@ test "with nothing heard, there are no lines, no question and no score" {
   letter = letter_of([])
   expect letter.received_lines().is_empty() and letter.received_question().is_empty()
   expect letter.score().percent() == 0
+}
+
+test "a line whose end was missed trails off" {
+  letter = letter_of([said(:luna, 0, "Hello", 0), said(:luna, 4, "dance?", 40)])
+  expect letter.received_lines().map(line_text) == ["Hello…", "dance?"]
 }

@@ -1,6 +1,67 @@
 // The screen that follows a flight.
+import ../game
+import ../rules/letter { Letter, line_text }
+import ../rules/puff { ticks_per_second }
+import ./letters { Meant, Received, Voices }
 import ./map { GardenMap }
 
+table verdict(percent: Int) -> Str {
+  100     => "Word perfect. No moth has ever listened like this."
+  80..=99 => "Luna has seldom felt so understood."
+  60..=79 => "Luna decides that you got the gist."
+  40..=59 => "Luna wonders who else you’ve been talking to."
+  15..=39 => "Luna is glad, at least, that you’re pretty."
+  else    => "Luna asks whether you’re here about the lamp."
+}
+
 pub view Arrival() {
-  <section class="arrival"><GardenMap/></section>
+  live letter = Letter(game.flight)
+  live night = game.flight.garden.night
+  live has_arrived = game.flight.ending() == :arrived
+
+  <section class="arrival">
+    <GardenMap/>
+    <article>
+      <header>
+        <p class="eyebrow">"Night {@night.number()} · {@night.title}"</p>
+        <h1 tabindex="-1" autofocus>
+          if @has_arrived { "You found Luna" } else { "Dawn came first" }
+        </h1>
+        <Answer letter={@letter} has_arrived={@has_arrived}/>
+      </header>
+      <Received letter={@letter}/>
+      <Meant letter={@letter}/>
+      <Figures letter={@letter} ticks={game.flight.tick()}/>
+      <Voices letter={@letter} script={@night.script()}/>
+      <footer>
+        <button class="primary" on.click={game.begin(@night)}>"Fly again"</button>
+      </footer>
+    </article>
+  </section>
+}
+
+view Answer(letter: Letter, has_arrived: Bool) {
+  question = letter.received_question()
+
+  <p class="answer">
+    if not has_arrived {
+      "Luna has folded her wings for the day, with no answer. She’ll ask again tonight."
+    } else if question.is_empty() {
+      "You never caught her question. You said yes anyway."
+    } else {
+      "You thought she asked " <em>"“{line_text(question)}”"</em> " You said yes."
+    }
+  </p>
+  if has_arrived { <p class="verdict">{verdict(letter.score().percent())}</p> }
+}
+
+view Figures(letter: Letter, ticks: Int) {
+  score = letter.score()
+
+  <dl class="figures">
+    <div><dt>"Understood"</dt><dd>"{score.percent()}%"</dd></div>
+    <div><dt>"Her words"</dt><dd>"{score.caught} of {score.total}"</dd></div>
+    <div><dt>"Stray words"</dt><dd>"{score.strays}"</dd></div>
+    <div><dt>"Flight"</dt><dd>"{ticks / ticks_per_second} s"</dd></div>
+  </dl>
 }

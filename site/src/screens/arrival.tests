@@ -1,0 +1,56 @@
+import test_tabs { css, role, wait }
+
+import ../playing { fly_route, open_garden, route_flight }
+
+with test_tabs
+
+test "on arrival, the page shows what was heard, what was meant and who spoke" {
+  set_time_limit(120s)
+  tab = open_garden()
+  fly_route(tab)
+  expect tab.is_focused(css("h1", text: "You found Luna"))
+  expect tab.texts(css(".received .line")) == [
+    "Dearest stranger, I have dreamed about…",
+    "softer than moonlight.",
+    "My This offer expires whenever you pass.",
+    "I would leave every you.",
+    "Will you share this beautiful forehead with…",
+    "Yours hopefully, Luna.",
+  ]
+  expect tab.texts(css(".received .word")) == route_flight().transcript().map(it => Text(it.word()))
+  expect tab.texts(css(".stray")).join(" ") == "This offer expires whenever forehead with"
+  expect tab.texts(css(".meant .line")) == [
+    "Dearest stranger, I have dreamed about you.",
+    "Your wings are softer than moonlight.",
+    "My heart flutters whenever you pass.",
+    "I would leave every lamp for you.",
+    "Will you share this beautiful night with me?",
+    "Yours hopefully, Luna.",
+  ]
+  expect tab.texts(css(".line .drowned")).join(" ") == "heart flutters whenever night"
+  expect tab.texts(css(".line .missed")).join(" ") == "you. Your wings are lamp for with me?"
+  expect tab.texts(css(".answer"))
+    == ["You thought she asked “Will you share this beautiful forehead with…” You said yes."]
+
+  // 25 / (37 + 6) is 58%.
+  expect tab.texts(css("dd")) == ["58%", "25 of 37", "6", "21 s"]
+  expect tab.is_visible("Luna wonders who else you’ve been talking to.")
+  expect tab.texts(css(".voices b")) == ["Luna", "Lavender", "Gerald"]
+  expect tab.texts(css(".voices .count")) == ["25 words", "4 words", "2 words"]
+}
+
+test "a moth that hears nothing is caught by dawn, and its next flight starts afresh" {
+  set_time_limit(120s)
+  tab = open_garden()
+  tab.resize(390, 700)
+  tab.key_down("right")
+  tab.key_down("down")
+  wait(91s)
+  expect tab.is_visible("Dawn came first") and tab.is_visible("Not a word. Only the wind.")
+  expect tab.texts(css("dd")) == ["0%", "0 of 37", "0", "90 s"]
+  expect not tab.overflows_horizontally(css("article"))
+
+  tab.click("Fly again")
+  wait(2s)
+  expect tab.texts(role(:timer)) == ["Dawn in 90 s"]
+}

@@ -1,0 +1,67 @@
+// The message as it was received, the message as it was meant, and who said what.
+import ../rules/letter { Letter, trailing_off }
+import ../rules/night { Script }
+
+pub view Received(letter: Letter) {
+  <section class="received">
+    <h2 class="eyebrow">"What you heard"</h2>
+    if letter.transcript.is_empty() { <p class="muted">"Not a word. Only the wind."</p> }
+    for i, line in letter.received_lines() key i {
+      <p class="line">
+        for place, whiff in line key whiff.start {
+          if place > 0 { " " }
+          <span
+            class="word"
+            class.stray={whiff.speaker().role != :admirer}
+            style.color="hsl({whiff.speaker().hue} 90% 80%)"
+          >
+            {whiff.word()}
+          </span>
+        }
+        {trailing_off(line)}
+      </p>
+    }
+  </section>
+}
+
+pub view Meant(letter: Letter) {
+  <section class="meant">
+    <header>
+      <h2 class="eyebrow">"What she meant"</h2>
+      <small>
+        <span class="drowned">"drowned out"</span>
+        " · "
+        <span class="missed">"never touched you"</span>
+      </small>
+    </header>
+    for i, line in letter.meant_lines() key i {
+      <p class="line">
+        for place, meant in line key place {
+          if place > 0 { " " }
+          match meant.fate {
+            :heard(_) => <span class="word">{meant.word}</span>
+            :drowned(_) => <span class="word drowned">{meant.word}</span>
+            :missed => <span class="missed">{meant.word}</span>
+          }
+        }
+      </p>
+    }
+  </section>
+}
+
+pub view Voices(letter: Letter, script: Script) {
+  <section>
+    <h2 class="eyebrow">"Who was talking"</h2>
+    <ul class="voices">
+      for part in [script.message] + script.meddlers key part.speaker {
+        speaker = part.speaker
+        <li>
+          <span>
+            <b style.color="hsl({speaker.hue} 90% 80%)">{speaker.title}</b>", {speaker.about}"
+          </span>
+          <span class="count">{letter.words_from(speaker).with_noun("word", "words")}</span>
+        </li>
+      }
+    </ul>
+  </section>
+}
