@@ -6,6 +6,7 @@
   --font-heading: "Iowan Old Style", "Palatino Linotype", Palatino, Georgia, "Liberation Serif", serif;
   --radius: 10px;
   --night: #070b16;
+  --panel: #0f1526;
   --gold: hsl(44 90% 70%);
   --soft: #a9b3cc;
   --rule: #ffffff1c;
@@ -13,6 +14,10 @@
 
 body {
   background: var(--night);
+}
+
+dialog {
+  background: var(--panel);
 }
 
 canvas {

@@ -25,8 +25,17 @@ pub fn Camera.over_all(flight: Flight, size: Point) -> Camera {
   Camera { center: Point(left + right, garden_size.y - 60.0) / 2.0, zoom }
 }
 
+// Leaves room below for a caption.
+pub fn Camera.close_to(at: Point, size: Point) -> Camera {
+  Camera { center: at + Point(0.0, 20.0), zoom: min(size.x, size.y) / 430.0 }
+}
+
 // Easing the height, and not the zoom, keeps what's being approached in view.
 pub fn Camera.eased_toward(self, target: Camera, ticks: F64) -> Camera {
+  if @center.distance_to(target.center) < 0.5 and @zoom.is_near(target.zoom, 0.0005) {
+    return target
+  }
+
   share = 1.0 - (-ticks / 24.0).exp()
   height = 1.0 / @zoom + (1.0 / target.zoom - 1.0 / @zoom) * share
   Camera { center: @center + (target.center - @center) * share, zoom: 1.0 / height }

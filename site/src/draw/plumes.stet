@@ -10,14 +10,9 @@ import ./pen { Color, Pen, glow }
 pub fn draw_puff(pen: Pen, puff: Puff, pixel: F64) {
   color = Color.of(puff.id.speaker)
   strength = F64(puff.strength) / 1000.0
-  for i in 0..puff.knots.size by 2 {
-    glow(
-      pen,
-      puff.knots[i],
-      1.7 * puff.radius + 5.0 * pixel,
-      color.lighter(-8),
-      0.2 + 0.5 * strength,
-    )
+  haze = 1.7 * puff.radius + 5.0 * pixel
+  for knot in puff.knots {
+    glow(pen, knot, haze, color.lighter(-8), 0.1 + 0.34 * strength)
   }
 
   pen.stroke_style = color.lighter(10).css(0.2 + 0.8 * strength)

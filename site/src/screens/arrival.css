@@ -14,7 +14,7 @@ article {
   overflow-y: auto;
   scroll-padding-bottom: 5rem;
   border-inline-start: 1px solid var(--rule);
-  background: #0f1526;
+  background: var(--panel);
 }
 
 article > header {

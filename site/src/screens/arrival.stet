@@ -1,7 +1,9 @@
 // The screen that follows a flight.
+import ../draw/pen { prefers_stillness }
 import ../game
 import ../rules/letter { Letter, line_text }
 import ../rules/puff { ticks_per_second }
+import ../rules/replay { Replay }
 import ./letters { Meant, Received, Voices }
 import ./map { GardenMap }
 
@@ -15,12 +17,13 @@ table verdict(percent: Int) -> Str {
 }
 
 pub view Arrival() {
+  var replay = Replay(game.flight.tick(), not prefers_stillness())
   live letter = Letter(game.flight)
   live night = game.flight.garden.night
   live has_arrived = game.flight.ending() == :arrived
 
   <section class="arrival">
-    <GardenMap/>
+    <GardenMap replay={edit @replay}/>
     <article>
       <header>
         <p class="eyebrow">"Night {@night.number()} · {@night.title}"</p>
@@ -29,8 +32,8 @@ pub view Arrival() {
         </h1>
         <Answer letter={@letter} has_arrived={@has_arrived}/>
       </header>
-      <Received letter={@letter}/>
-      <Meant letter={@letter}/>
+      <Received letter={@letter} replay={edit @replay}/>
+      <Meant letter={@letter} replay={edit @replay}/>
       <Figures letter={@letter} ticks={game.flight.tick()}/>
       <Voices letter={@letter} script={@night.script()}/>
       <footer>

@@ -26,6 +26,22 @@ header {
   font-size: clamp(1.1rem, 1.7vw, 1.35rem);
 }
 
+.word {
+  display: inline;
+  min-width: 0;
+  min-height: 0;
+  margin: 0 -0.14em;
+  padding: 0 0.14em;
+  border-radius: 4px;
+  font: inherit;
+  cursor: pointer;
+}
+
+.word:hover,
+.word[aria-pressed="true"] {
+  background: #ffffff26;
+}
+
 .stray {
   font-style: italic;
 }

@@ -1,22 +1,27 @@
 // The message as it was received, the message as it was meant, and who said what.
+import ../rules/hearing { Whiff }
 import ../rules/letter { Letter, trailing_off }
 import ../rules/night { Script }
+import ../rules/replay { Replay }
 
-pub view Received(letter: Letter) {
+pub view Received(letter: Letter, edit replay: Replay) {
   <section class="received">
-    <h2 class="eyebrow">"What you heard"</h2>
+    <header>
+      <h2 class="eyebrow">"What you heard"</h2>
+      <small>"Pick a word to see it arrive"</small>
+    </header>
     if letter.transcript.is_empty() { <p class="muted">"Not a word. Only the wind."</p> }
     for i, line in letter.received_lines() key i {
       <p class="line">
         for place, whiff in line key whiff.start {
           if place > 0 { " " }
-          <span
-            class="word"
+          <Word
+            text={whiff.word()}
+            whiff={whiff}
+            replay={edit @replay}
             class.stray={whiff.speaker().role != :admirer}
             style.color="hsl({whiff.speaker().hue} 90% 80%)"
-          >
-            {whiff.word()}
-          </span>
+          />
         }
         {trailing_off(line)}
       </p>
@@ -24,7 +29,7 @@ pub view Received(letter: Letter) {
   </section>
 }
 
-pub view Meant(letter: Letter) {
+pub view Meant(letter: Letter, edit replay: Replay) {
   <section class="meant">
     <header>
       <h2 class="eyebrow">"What she meant"</h2>
@@ -39,14 +44,31 @@ pub view Meant(letter: Letter) {
         for place, meant in line key place {
           if place > 0 { " " }
           match meant.fate {
-            :heard(_) => <span class="word">{meant.word}</span>
-            :drowned(_) => <span class="word drowned">{meant.word}</span>
+            :heard(whiff) => <Word text={meant.word} whiff={whiff} replay={edit @replay}/>
+            :drowned(whiff) => <Word
+              text={meant.word}
+              whiff={whiff}
+              replay={edit @replay}
+              class="drowned"
+            />
             :missed => <span class="missed">{meant.word}</span>
           }
         }
       </p>
     }
   </section>
+}
+
+// A word that takes the replay to its whiff.
+view Word(text: Str, whiff: Whiff, edit replay: Replay, ...button) {
+  <button
+    class="plain word"
+    aria-pressed={@replay.chosen() == whiff}
+    on.click={@replay.choose(whiff)}
+    ...
+  >
+    {text}
+  </button>
 }
 
 pub view Voices(letter: Letter, script: Script) {

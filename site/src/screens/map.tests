@@ -42,3 +42,35 @@ test "on arrival, the map shows everyone's real puffs" {
   wait(3s)
   expect_air(tab, route_flight().tick())
 }
+
+test "the replay starts by itself, and can be stopped and scrubbed" {
+  set_time_limit(120s)
+  tab = open_garden()
+  fly_route(tab)
+  wait(6s)
+  tab.click("Stop")
+  tab.type("Time in the flight", "630")
+  wait(2s)
+  expect tab.texts(css(".clock")) == ["10.5 s"]
+  expect_air(tab, 630)
+  tab.click("Replay")
+  wait(1s)
+  expect tab.texts(css(".clock")) == ["11.5 s"]
+}
+
+test "picking a word tells where it came from, and what it drowned out" {
+  set_time_limit(120s)
+  tab = open_garden()
+  fly_route(tab)
+  tab.click(css(".meant .word", text: "heart"))
+
+  // The puffs were 203 and 694 ticks old, which gives 860 * 360 / 563 and 1000 * 360 / 1054.
+  expect tab.texts(css(".caption")) == [
+    "Lavender’s “offer” (strength 549) touched your right antenna, after 3.4 seconds on the wind. "
+      + "It drowned out Luna’s “heart” (strength 341).",
+  ]
+  expect tab.texts(css(".clock")) == ["8.7 s"]
+  expect tab.texts(css("[aria-pressed=true]")) == ["offer", "heart"]
+  tab.click("Show the whole garden")
+  expect tab.count(css(".caption")) == 0 and tab.count(css("[aria-pressed=true]")) == 0
+}
