@@ -1,4 +1,5 @@
 // The flight that's under way, and what the player is doing to it.
+import ./link { linked_garden }
 import ./rules/controls { Controls }
 import ./rules/flight { Flight }
 import ./rules/garden { Garden }
@@ -6,10 +7,10 @@ import ./rules/night { Night }
 import ./rules/point { Point }
 
 // The wind waits while the game is `ready`, until the player first steers.
-pub type Phase = ready | flying | paused | over
+pub type Phase = title | ready | flying | paused | over
 
-pub var phase = Phase.ready
-pub var flight = Flight(Garden(:hello, 1))
+pub var phase = if linked_garden() is none { Phase.title } else { Phase.ready }
+pub var flight = Flight(linked_garden() else Garden(:hello, 0))
 pub var controls = Controls()
 
 // The time to draw, in ticks. The flight is kept up to one tick ahead of it.
@@ -23,30 +24,34 @@ pub fn begin(night: Night) {
   @phase = :ready
 }
 
+pub fn leave() { @phase = :title }
+
 pub fn advance(ticks: F64) {
   steering = @controls.steering()
   if @phase == :ready and steering.cast.abs() + steering.surge.abs() > 0.2 { @phase = :flying }
   if @phase != :flying { return }
 
   @time += ticks
-  while F64(@flight.tick()) < @time and @flight.ending() is none { @flight.step(steering) }
+  while @flight.is_behind(@time) { @flight.step(steering) }
   if @flight.ending() is not none { @phase = :over }
 }
 
 // A key that's let go in a dialog or another window is never reported, so this lets go of them all.
 pub fn pause() {
   @controls = Controls()
-  if @phase == :flying { @phase = :paused }
+  if @phase is :ready | :flying { @phase = :paused }
 }
 
 pub fn resume() {
-  if @phase == :paused { @phase = :flying }
+  if @phase == :paused {
+    @phase = if @time == 0.0 { :ready } else { :flying }
+  }
 }
 
 task pause_when_away {
   loop {
     await Window.wait_for(["blur", "visibilitychange"])
-    pause()
+    if @phase == :flying { pause() } else { @controls = Controls() }
   }
 }
 

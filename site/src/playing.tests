@@ -7,7 +7,7 @@ import ./rules/moth { Steering }
 
 // Opens the first night's garden number 1. Few frames make a long flight quick to test.
 pub fn open_garden() -> BrowserTab {
-  tab = open_tab("/")
+  tab = open_tab("/?night=hello&garden=1")
   tab.set_frame_rate(4)
   wait(1s)
   tab

@@ -47,6 +47,9 @@ pub fn Flight.ending(self) -> Ending? {
   none
 }
 
+// Whether it needs another step before this time can be drawn.
+pub fn Flight.is_behind(self, time: F64) -> Bool { F64(@tick()) < time and @ending() is none }
+
 pub fn Flight.step(edit self, steering: Steering) {
   // No puff slips past an antenna unfelt.
   claim if old @ending() is none {

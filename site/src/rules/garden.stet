@@ -17,7 +17,7 @@ const greeting_line = 2290.0
 // About how far upwind a player gets in a tick.
 const usual_pace = 1.4
 
-pub data Garden { night: Night, admirer: Plume, meddlers: List<Plume>, start: Point }
+pub data Garden { night: Night, seed: Int, admirer: Plume, meddlers: List<Plume>, start: Point }
 
 pub fn Garden.new(night: Night, seed: Int) -> Garden {
   var rng = random.new(seed)
@@ -38,7 +38,7 @@ pub fn Garden.new(night: Night, seed: Int) -> Garden {
     side = -side
   }
 
-  Garden { night, admirer, meddlers, start }
+  Garden { night, seed, admirer, meddlers, start }
 }
 
 // Slants the plume so that its first word comes straight to the moth.

@@ -37,7 +37,12 @@ pub view Arrival() {
       <Figures letter={@letter} ticks={game.flight.tick()}/>
       <Voices letter={@letter} script={@night.script()}/>
       <footer>
-        <button class="primary" on.click={game.begin(@night)}>"Fly again"</button>
+        next = if @has_arrived { @night.next() } else { none }
+        if next is some(following) {
+          <button class="primary" on.click={game.begin(following)}>"Next night"</button>
+        }
+        <button class.primary={next is none} on.click={game.begin(@night)}>"Fly again"</button>
+        <button class="ghost" on.click={game.leave()}>"All nights"</button>
       </footer>
     </article>
   </section>

@@ -37,6 +37,9 @@ test "on arrival, the page shows what was heard, what was meant and who spoke" {
   expect tab.is_visible("Luna wonders who else you’ve been talking to.")
   expect tab.texts(css(".voices b")) == ["Luna", "Lavender", "Gerald"]
   expect tab.texts(css(".voices .count")) == ["25 words", "4 words", "2 words"]
+
+  tab.click("Next night")
+  expect tab.texts(css("h1")) == ["Night 2 The Poem"]
 }
 
 test "a moth that hears nothing is caught by dawn, and its next flight starts afresh" {
@@ -49,6 +52,7 @@ test "a moth that hears nothing is caught by dawn, and its next flight starts af
   expect tab.is_visible("Dawn came first") and tab.is_visible("Not a word. Only the wind.")
   expect tab.texts(css("dd")) == ["0%", "0 of 37", "0", "90 s"]
   expect not tab.overflows_horizontally(css("article"))
+  expect not tab.is_visible("Next night")
 
   tab.click("Fly again")
   wait(2s)

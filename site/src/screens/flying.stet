@@ -87,6 +87,8 @@ view Paused() {
     <div class="stack">
       <h2>"The wind holds its breath"</h2>
       <button class="primary" on.click={game.resume()}>"Fly on"</button>
+      <button on.click={game.begin(@night)}>"Start over"</button>
+      <button on.click={game.leave()}>"Choose a night"</button>
     </div>
   </dialog.Dialog>
 }

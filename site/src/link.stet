@@ -1,0 +1,11 @@
+// A link names a night and a garden, so that two people can fly in the same wind.
+import router
+
+import ./rules/garden { Garden }
+import ./rules/night { Night }
+
+// The garden that the page's address names, if it names one.
+pub fn linked_garden() -> Garden? {
+  night = try Night.from_name(try router.query("night"))
+  Garden(night, try router.query("garden")?.to_int())
+}
