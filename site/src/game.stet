@@ -1,8 +1,10 @@
 // The flight that's under way, and what the player is doing to it.
 import ./link { linked_garden }
+import ./records
 import ./rules/controls { Controls }
-import ./rules/flight { Flight }
+import ./rules/flight { Ending, Flight }
 import ./rules/garden { Garden }
+import ./rules/letter { Letter }
 import ./rules/night { Night }
 import ./rules/point { Point }
 
@@ -33,7 +35,14 @@ pub fn advance(ticks: F64) {
 
   @time += ticks
   while @flight.is_behind(@time) { @flight.step(steering) }
-  if @flight.ending() is not none { @phase = :over }
+  if @flight.ending() is some(ending) { finish(ending) }
+}
+
+fn finish(ending: Ending) {
+  @phase = :over
+  if ending == :arrived {
+    records.save_arrival(@flight.garden.night, Letter(@flight).score().percent())
+  }
 }
 
 // A key that's let go in a dialog or another window is never reported, so this lets go of them all.

@@ -52,7 +52,7 @@ test "a moth that hears nothing is caught by dawn, and its next flight starts af
   expect tab.is_visible("Dawn came first") and tab.is_visible("Not a word. Only the wind.")
   expect tab.texts(css("dd")) == ["0%", "0 of 37", "0", "90 s"]
   expect not tab.overflows_horizontally(css("article"))
-  expect not tab.is_visible("Next night")
+  expect not tab.is_visible("Next night") and tab.stored(:local, "records") is none
 
   tab.click("Fly again")
   wait(2s)

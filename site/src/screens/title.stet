@@ -7,6 +7,7 @@ import ../draw/lit { draw_lit }
 import ../draw/pen { animate, prefers_stillness }
 import ../draw/scene { Scene }
 import ../game
+import ../records
 import ../rules/night { Night }
 import ../rules/point { Point }
 import ../rules/rehearsal { Rehearsal }
@@ -49,7 +50,7 @@ pub view Title() {
         </p>
         <ol aria-label="Nights">
           for night in Night.all {
-            <li><NightButton night={night} is_next={night == :hello}/></li>
+            <li><NightButton night={night} is_next={night == records.next_night}/></li>
           }
         </ol>
       </div>
@@ -62,8 +63,7 @@ view NightButton(night: Night, is_next: Bool) {
     <span>"{night.number()} "</span>
     <span class="name">"{night.title} "</span>
     <small>"{night.weather} "</small>
-    <span class="note">
-      if is_next { "Take wing →" }
-    </span>
+    if is_next { <span class="note">"Take wing →"</span> }
+    if records.best_on(night) is some(best) { <span class="note">"{best}% understood"</span> }
   </button>
 }

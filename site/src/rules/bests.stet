@@ -1,0 +1,19 @@
+// The most that the player has understood on each night.
+import json { Json }
+
+// A night is here, by its name, once the player has arrived on it.
+pub data Bests { percents: Map<Text, Int> = Map() }
+pub Bests is Json
+
+pub fn Bests.add(edit self, night: Str, percent: Int) {
+  claim @percents.get(night) is some(best) and best >= percent
+  claim every other, before in old @percents { @percents.get(other) is some(now) and now >= before }
+
+  @percents[night] = max(@percents.get(night) else percent, percent)
+}
+
+test "a worse flight doesn't replace a better one" {
+  var bests = Bests {}
+  for percent in [40, 70, 55] { bests.add("poem", percent) }
+  expect bests.percents.get("poem") == 70
+}
