@@ -1,4 +1,5 @@
 // A link names a night and a garden, so that two people can fly in the same wind.
+import browser
 import router
 
 import ./rules/garden { Garden }
@@ -8,4 +9,8 @@ import ./rules/night { Night }
 pub fn linked_garden() -> Garden? {
   night = try Night.from_name(try router.query("night"))
   Garden(night, try router.query("garden")?.to_int())
+}
+
+pub fn link_to(garden: Garden) -> Text {
+  "{window.location.origin}{window.location.pathname}?night={garden.night.name}&garden={garden.seed}"
 }

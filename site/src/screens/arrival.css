@@ -72,6 +72,20 @@ footer {
   background: inherit;
 }
 
+.copy {
+  margin-inline-start: auto;
+}
+
+@media (max-width: 52rem) {
+  footer {
+    gap: 0.3rem;
+  }
+
+  footer button {
+    padding-inline: 0.55rem;
+  }
+}
+
 @media (orientation: portrait) {
   .arrival {
     grid-template: 44% minmax(0, 1fr) / minmax(0, 1fr);

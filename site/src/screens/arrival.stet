@@ -1,6 +1,9 @@
 // The screen that follows a flight.
+import icons { Icon }
+
 import ../draw/pen { prefers_stillness }
 import ../game
+import ../link { link_to }
 import ../rules/letter { Letter, line_text }
 import ../rules/puff { ticks_per_second }
 import ../rules/replay { Replay }
@@ -43,6 +46,7 @@ pub view Arrival() {
         }
         <button class.primary={next is none} on.click={game.begin(@night)}>"Fly again"</button>
         <button class="ghost" on.click={game.leave()}>"All nights"</button>
+        <CopyButton letter={@letter}/>
       </footer>
     </article>
   </section>
@@ -72,4 +76,27 @@ view Figures(letter: Letter, ticks: Int) {
     <div><dt>"Stray words"</dt><dd>"{score.strays}"</dd></div>
     <div><dt>"Flight"</dt><dd>"{ticks / ticks_per_second} s"</dd></div>
   </dl>
+}
+
+view CopyButton(letter: Letter) {
+  var outcome: Text? = none
+
+  action copy_letter() {
+    restart if running
+
+    lines = letter.received_lines().map(line_text).join("\n")
+    text = "{lines}\n\nThat’s what I heard. Try the same wind: {link_to(game.flight.garden)}"
+    @outcome = if await Clipboard.write(text) { "Copied" } else { "Couldn’t copy" }
+    await sleep(3s)
+    @outcome = none
+  }
+
+  <button
+    class="ghost copy"
+    aria-live="polite"
+    disabled={letter.transcript.is_empty()}
+    on.click={copy_letter()}
+  >
+    <Icon name={icons.clipboard}/>{@outcome else "Copy"}
+  </button>
 }

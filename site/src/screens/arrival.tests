@@ -58,3 +58,14 @@ test "a moth that hears nothing is caught by dawn, and its next flight starts af
   wait(2s)
   expect tab.texts(role(:timer)) == ["Dawn in 90 s"]
 }
+
+test "Copy gives what was heard, and a link to the same garden" {
+  set_time_limit(120s)
+  tab = open_garden()
+  fly_route(tab)
+  tab.click("Copy")
+  expect tab.is_visible("Copied")
+  lines = (tab.copied() else "").lines().map(line => Text(line))
+  expect lines[..6] == tab.texts(css(".received .line"))
+  expect lines[7].ends_with("/?night=hello&garden=1")
+}
