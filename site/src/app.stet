@@ -2,9 +2,18 @@ import ./game
 import ./screens/arrival { Arrival }
 import ./screens/flying { Flying }
 import ./screens/title { Title }
+import ./sound
 
 view Page() {
-  <main class="dark" on.keydown={game.press_key(event)} on.keyup={game.release_key(event)}>
+  <main
+    class="dark"
+    on.pointerup={sound.wake()}
+    on.keydown={
+      sound.wake()
+      game.press_key(event)
+    }
+    on.keyup={game.release_key(event)}
+  >
     match game.phase {
       :title => <Title/>
       :ready | :flying | :paused => <Flying/>

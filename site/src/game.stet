@@ -7,6 +7,7 @@ import ./rules/garden { Garden }
 import ./rules/letter { Letter }
 import ./rules/night { Night }
 import ./rules/point { Point }
+import ./sound
 
 // The wind waits while the game is `ready`, until the player first steers.
 pub type Phase = title | ready | flying | paused | over
@@ -33,14 +34,17 @@ pub fn advance(ticks: F64) {
   if @phase == :ready and steering.cast.abs() + steering.surge.abs() > 0.2 { @phase = :flying }
   if @phase != :flying { return }
 
+  words_before = @flight.transcript().size
   @time += ticks
   while @flight.is_behind(@time) { @flight.step(steering) }
+  for whiff in @flight.transcript()[words_before..] { sound.play_word(whiff) }
   if @flight.ending() is some(ending) { finish(ending) }
 }
 
 fn finish(ending: Ending) {
   @phase = :over
   if ending == :arrived {
+    sound.play_arrival()
     records.save_arrival(@flight.garden.night, Letter(@flight).score().percent())
   }
 }

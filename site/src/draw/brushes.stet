@@ -68,11 +68,7 @@ pub fn draw_words(pen: Pen, transcript: [Whiff], moth: Moth, time: F64) {
     if not (0.0 <= age < word_life) { continue }
     rise = max(0.6 * age, least_rise)
     least_rise = rise + min(3.0 * age, 19.0)
-    across = match whiff.strongest.side {
-      :left => -52.0
-      :both => 0.0
-      :right => 52.0
-    }
+    across = 52.0 * whiff.strongest.side.sign
 
     fade = min(age / 5.0, 1.0) * min(1.5 * (1.0 - age / word_life), 1.0)
     draw_word(pen, whiff, moth.at + Point(across, -56.0 - rise), fade)

@@ -32,11 +32,7 @@ pub fn Instinct.fly(edit self, edit flight: Flight) {
 fn Instinct.steer(edit self, touches: [Touch]) -> Steering {
   @ticks_since_scent += 1
   if touches.first_where(touch => touch.puff.id.speaker.role == :admirer) is some(touch) {
-    direction = match touch.side {
-      :left => -1.0
-      :right => 1.0
-      :both => @direction
-    }
+    direction = if touch.side == :both { @direction } else { touch.side.sign }
 
     self = Instinct { ticks_since_scent: 0, is_centered: touch.side == :both, direction }
   }

@@ -2,7 +2,11 @@
 import ./moth { Antenna, Moth, antenna_radius }
 import ./puff { Puff }
 
-pub type Side = left | right | both
+pub table Side | sign: F64 {
+  left         | -1.0
+  both         | 0.0
+  right        | 1.0
+}
 
 // A puff, as it was at a tick when it touched one antenna or both.
 pub data Touch { puff: Puff, side: Side, tick: Int }

@@ -13,6 +13,7 @@ import ../rules/flight { dawn_tick }
 import ../rules/hearing { Whiff }
 import ../rules/hint { hint_for }
 import ../rules/puff { ticks_per_second }
+import ../sound
 
 live night = game.flight.garden.night
 live seconds_to_dawn = (dawn_tick - game.flight.tick()).ceil_div(ticks_per_second)
@@ -44,6 +45,7 @@ pub view Flying() {
     <header>
       <h1><small class="eyebrow">"Night {@night.number()} "</small>{@night.title}</h1>
       <p role="timer" class.late={@seconds_to_dawn <= 15}>"Dawn in {@seconds_to_dawn} s"</p>
+      <MuteButton/>
       <button class="ghost icon" aria-label="Pause" on.click={game.pause()}>
         <Icon name={icons.pause}/>
       </button>
@@ -51,6 +53,16 @@ pub view Flying() {
     if game.phase == :ready { <Instructions/> } else { <Transcript/> }
     if game.phase == :paused { <Paused/> }
   </section>
+}
+
+view MuteButton() {
+  <button
+    class="ghost icon"
+    aria-label={if sound.is_muted { "Unmute" } else { "Mute" }}
+    on.click={sound.toggle_muting()}
+  >
+    <Icon name={if sound.is_muted { icons.volume_x } else { icons.volume_2 }}/>
+  </button>
 }
 
 view Instructions() {
