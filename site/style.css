@@ -7,6 +7,7 @@
   --radius: 10px;
   --night: #070b16;
   --panel: #0f1526;
+  --secondary: #232c47;
   --gold: hsl(44 90% 70%);
   --soft: #a9b3cc;
   --rule: #ffffff1c;
@@ -17,6 +18,7 @@ body {
 }
 
 dialog {
+  width: 19rem;
   background: var(--panel);
 }
 

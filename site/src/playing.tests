@@ -4,10 +4,11 @@ import test_tabs { BrowserTab, open_tab, wait }
 import ./rules/flight { Flight }
 import ./rules/garden { Garden }
 import ./rules/moth { Steering }
+import ./rules/night { Night }
 
-// Opens the first night's garden number 1. Few frames make a long flight quick to test.
-pub fn open_garden() -> BrowserTab {
-  tab = open_tab("/?night=hello&garden=1")
+// Opens a night's garden number 1. Few frames make a long flight quick to test.
+pub fn open_garden(night: Night = :hello) -> BrowserTab {
+  tab = open_tab("/?night={night.name}&garden=1")
   tab.set_frame_rate(4)
   wait(1s)
   tab
@@ -28,7 +29,7 @@ pub fn fly_route(tab: BrowserTab) {
   tab.key_up("up")
 }
 
-// The same flight, made without the page.
+// The same flight on the first night, made without the page.
 pub fn route_flight() -> Flight {
   var flight = Flight(Garden(:hello, 1))
   for (seconds, is_casting) in route {

@@ -10,14 +10,14 @@ import ./plumes { draw_puff }
 import ./scene { Scene, night_sky }
 import ./speakers { draw_speaker }
 
-// Moths and flowers are never drawn smaller than they would be at this zoom.
-const least_figure_zoom = 0.42
+// Below this zoom, moths and flowers shrink more slowly than the garden does.
+const true_scale_zoom = 0.62
 
 pub fn draw_lit(scene: Scene, flight: Flight, foliage: Foliage) {
   (pen, zoom) = (scene.pen, scene.camera.zoom)
   tick = scene.time.to_int_clamped(0, flight.tick())
   air = flight.garden.air_at(tick).filter(puff => scene.shows(puff.knots[0]))
-  figure_scale = max(least_figure_zoom / zoom, 1.0)
+  figure_scale = max(true_scale_zoom / zoom, 1.0).sqrt()
 
   scene.draw_ground(foliage)
   scene.in_garden(() => {
@@ -47,7 +47,7 @@ fn draw_path(pen: Pen, flight: Flight, tick: Int, pixel: F64) {
   for whiff in flight.transcript() {
     if whiff.strongest.tick > tick { break }
     pen.fill_style = Color.of(whiff.speaker()).lighter(14).css()
-    disc(pen, flight.trail[whiff.strongest.tick].moth.at, 2.6 * pixel)
+    disc(pen, flight.trail[whiff.strongest.tick].moth.at, min(2.6 * pixel, 14.0))
   }
 }
 

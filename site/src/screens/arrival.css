@@ -82,7 +82,8 @@ footer {
   }
 
   footer button {
-    padding-inline: 0.55rem;
+    padding-inline: 0.5rem;
+    font-size: 0.85rem;
   }
 }
 

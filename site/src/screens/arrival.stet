@@ -34,6 +34,9 @@ pub view Arrival() {
           if @has_arrived { "You found Luna" } else { "Dawn came first" }
         </h1>
         <Answer letter={@letter} has_arrived={@has_arrived}/>
+        if @has_arrived and @night.next() is none {
+          <p class="answer">"The wedding is at moonrise. Gerald has invited himself."</p>
+        }
       </header>
       <Received letter={@letter} replay={edit @replay}/>
       <Meant letter={@letter} replay={edit @replay}/>

@@ -69,3 +69,11 @@ test "Copy gives what was heard, and a link to the same garden" {
   expect lines[..6] == tab.texts(css(".received .line"))
   expect lines[7].ends_with("/?night=hello&garden=1")
 }
+
+test "the last night ends in a wedding, and has no night after it" {
+  set_time_limit(120s)
+  tab = open_garden(night: :question)
+  fly_route(tab)
+  expect tab.is_visible("The wedding is at moonrise. Gerald has invited himself.")
+  expect not tab.is_visible("Next night")
+}

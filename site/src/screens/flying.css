@@ -95,6 +95,10 @@ footer {
   font: clamp(1.25rem, min(3vw, 5vh), 1.9rem) / 1.25 var(--font-heading);
 }
 
+.lead em {
+  white-space: nowrap;
+}
+
 .keys {
   display: flex;
   flex-wrap: wrap;
@@ -124,6 +128,17 @@ kbd {
 .fingers {
   display: none;
   color: var(--foreground);
+}
+
+.menu {
+  display: grid;
+  gap: 0.6rem;
+}
+
+.menu h2 {
+  margin-bottom: 0.5rem;
+  font: italic 1.4rem / 1.2 var(--font-heading);
+  text-align: center;
 }
 
 @media (pointer: coarse) {

@@ -67,7 +67,7 @@ view MuteButton() {
 
 view Instructions() {
   <div class="instructions">
-    <p class="lead">"Someone is speaking, far upwind. Follow the " <em>"gold"</em> "."</p>
+    <p class="lead">"Someone is speaking, far upwind. " <em>"Follow the gold."</em></p>
     <p>"When only one antenna glows, lean that way. When neither does, cast from side to side."</p>
     <ul class="keys">
       <li><kbd>"↑"</kbd>"hold to surge"</li>
@@ -75,7 +75,7 @@ view Instructions() {
       <li><kbd>"↓"</kbd>"drop back"</li>
       <li>"or drag anywhere"</li>
     </ul>
-    <p class="fingers">"Drag up and hold to surge. Drag sideways to cast."</p>
+    <p class="fingers">"Drag up to surge, and sideways to cast."</p>
   </div>
 }
 
@@ -96,7 +96,7 @@ view Transcript() {
 
 view Paused() {
   <dialog.Dialog aria-label="Paused" on.close={game.resume()}>
-    <div class="stack">
+    <div class="menu">
       <h2>"The wind holds its breath"</h2>
       <button class="primary" on.click={game.resume()}>"Fly on"</button>
       <button on.click={game.begin(@night)}>"Start over"</button>

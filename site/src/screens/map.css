@@ -10,8 +10,8 @@
 
 .picture .eyebrow {
   position: absolute;
-  inset: 1.6rem auto auto 1rem;
-  max-width: min(16rem, 30vw);
+  inset: 1.4rem auto auto 1rem;
+  max-width: 7rem;
 }
 
 .caption {
@@ -53,4 +53,10 @@
   color: var(--soft);
   font-variant-numeric: tabular-nums;
   text-align: end;
+}
+
+@media (max-width: 52rem) {
+  .picture .eyebrow {
+    display: none;
+  }
 }
