@@ -40,6 +40,7 @@ pub view Flying() {
       on.pointerdown={game.press_pointer(event)}
       on.pointermove={game.move_pointer(event)}
       on.pointerup={game.release_pointer(event)}
+      on.contextmenu={event.prevent_default()}
       on.pointercancel={game.release_pointer(event)}
     ></canvas>
     <header>

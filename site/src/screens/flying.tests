@@ -116,3 +116,16 @@ test "scent shows on an antenna that it touches, and not in the air ahead" {
 
   expect lit > 5 and unlit > 5
 }
+
+test "a key that's let go during a pause doesn't stay held" {
+  tab = open_garden()
+  tab.key_down("right")
+  wait(250ms)
+  tab.press("escape")
+  tab.key_up("right")
+  tab.press("escape")
+  wait(3s)
+
+  // A moth that went on casting would have left the plume by now.
+  expect tab.texts(role(:log)) == ["Dearest stranger, I"]
+}
