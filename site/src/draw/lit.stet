@@ -3,7 +3,6 @@ import browser
 
 import ../rules/flight { Flight, Instant }
 import ../rules/puff { Puff }
-import ./foliage { Foliage }
 import ./labels { draw_labels }
 import ./pen { Color, Pen, disc, placed, serif }
 import ./plumes { draw_puff }
@@ -13,13 +12,13 @@ import ./speakers { draw_speaker }
 // Below this zoom, moths and flowers shrink more slowly than the garden does.
 const true_scale_zoom = 0.62
 
-pub fn draw_lit(scene: Scene, flight: Flight, foliage: Foliage) {
+// The caller draws the ground first.
+pub fn draw_lit(scene: Scene, flight: Flight) {
   (pen, zoom) = (scene.pen, scene.camera.zoom)
   tick = scene.time.to_int_clamped(0, flight.tick())
   air = flight.garden.air_at(tick).filter(puff => scene.shows(puff.knots[0]))
   figure_scale = max(true_scale_zoom / zoom, 1.0).sqrt()
 
-  scene.draw_ground(foliage)
   scene.in_garden(() => {
     for puff in air { draw_puff(pen, puff, 1.0 / zoom) }
     draw_path(pen, flight, tick, 1.0 / zoom)

@@ -4,16 +4,13 @@ import browser
 import ../rules/noise { jitter }
 import ../rules/point { Point }
 import ../rules/puff { Puff }
-import ./pen { Color, Pen, glow }
+import ./pen { Color, Pen, glow, placed }
 
 // `pixel` is the size of one of the screen's pixels in garden units.
 pub fn draw_puff(pen: Pen, puff: Puff, pixel: F64) {
   color = Color.of(puff.id.speaker)
   strength = F64(puff.strength) / 1000.0
-  haze = 1.7 * puff.radius + 5.0 * pixel
-  for knot in puff.knots {
-    glow(pen, knot, haze, color.lighter(-8), 0.1 + 0.34 * strength)
-  }
+  draw_haze(pen, puff, 1.7 * puff.radius + 5.0 * pixel, 0.3 + 0.65 * strength)
 
   pen.stroke_style = color.lighter(10).css(0.2 + 0.8 * strength)
   pen.line_width = 0.4 + 0.7 * pixel
@@ -26,9 +23,19 @@ pub fn draw_puff(pen: Pen, puff: Puff, pixel: F64) {
   draw_grains(pen, puff, 0.6 + pixel)
 }
 
+// One glow, stretched along the puff, is much quicker than one for each knot.
+fn draw_haze(pen: Pen, puff: Puff, radius: F64, opacity: F64) {
+  (head, tail) = (puff.knots[0], puff.knots[puff.knots.size - 1])
+  along = head - tail
+  placed(pen, (head + tail) / 2.0, along.y.atan2(along.x), 1.0, () => {
+    pen.scale(1.0 + 0.7 * along.length() / radius, 1)
+    glow(pen, Point {}, radius, Color.of(puff.id.speaker).lighter(-8), opacity)
+  })
+}
+
 fn draw_grains(pen: Pen, puff: Puff, size: F64) {
   key = puff.id.number * 400 + puff.id.speaker.hue
-  for grain in 0..24 {
+  for grain in 0..16 {
     reach = 1.2 * puff.radius * jitter(key, grain).abs().sqrt()
     angle = 2.4 * F64(grain) + F64(puff.age) / 70.0 * jitter(key, -grain)
     at = puff.knots[grain % puff.knots.size] + Point(reach, 0.0).rotated(angle)

@@ -2,8 +2,8 @@
 import browser
 import icons { Icon }
 
+import ../draw/backdrop { Backdrop }
 import ../draw/camera { Camera }
-import ../draw/foliage { Foliage }
 import ../draw/lit { draw_lit }
 import ../draw/pen { animate, prefers_stillness }
 import ../draw/scene { Scene }
@@ -24,7 +24,7 @@ pub view GardenMap(edit replay: Replay) {
 
   // The camera starts where the flight left it. Once all is still, there's no need to paint.
   fn paint(canvas: HTMLCanvasElement) {
-    foliage = Foliage()
+    var backdrop = Backdrop()
     var painted: (Camera, F64, Point, Int)? = none
     await animate(canvas, (pen, size, ticks) => {
       @replay.advance(ticks)
@@ -34,7 +34,9 @@ pub view GardenMap(edit replay: Replay) {
       picture = (camera, @replay.time, size, canvas.width)
       if painted == picture { return }
       painted = picture
-      draw_lit(Scene { pen, size, camera, time: @replay.time }, game.flight, foliage)
+      scene = Scene { pen, size, camera, time: @replay.time }
+      backdrop.draw(scene)
+      draw_lit(scene, game.flight)
     })
   }
 

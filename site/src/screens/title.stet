@@ -29,7 +29,8 @@ fn rehearse(canvas: HTMLCanvasElement) {
   await animate(canvas, (pen, size, ticks) => {
     if not prefers_stillness() { rehearsal.advance(ticks) }
     scene = Scene { pen, size, camera: camera_for(rehearsal, size), time: rehearsal.time }
-    draw_lit(scene, rehearsal.flight, foliage)
+    scene.draw_ground(foliage)
+    draw_lit(scene, rehearsal.flight)
   })
 }
 
