@@ -22,3 +22,9 @@ test "the nights follow one another" {
   expect Night.hello.number() == 1 and Night.hello.next() == :poem
   expect Night.question.number() == 5 and Night.question.next() is none
 }
+
+test "those who speak on the same night have colors that can be told apart" {
+  script = each(Night.all).script()
+  hues = (script.meddlers + [script.message]).map(part => part.speaker.hue).sorted()
+  for i in 1..hues.size { expect hues[i] - hues[i - 1] >= 35 }
+}

@@ -8,7 +8,7 @@ pub table Speaker | title: Str     | role: Role | hue: Int | about: Str {
   luna            | "Luna"         | :admirer   | 44       | "your admirer"
   lavender        | "Lavender"     | :flower    | 268      | "a flower with a business to run"
   foxglove        | "Foxglove"     | :flower    | 305      | "a flower with side effects"
-  primrose        | "Primrose"     | :flower    | 345      | "a flower who does the weather"
+  primrose        | "Primrose"     | :flower    | 255      | "a flower who does the weather"
   rose            | "Rose"         | :flower    | 352      | "a flower who has won prizes"
   honeysuckle     | "Honeysuckle"  | :flower    | 300      | "a flower who hears things"
   chive           | "Chive"        | :flower    | 275      | "a flower who cooks"

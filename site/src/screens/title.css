@@ -45,6 +45,7 @@ li {
 .night {
   display: flex;
   align-items: baseline;
+  justify-content: start;
   gap: 0.7rem;
   width: 100%;
   margin-top: 0.35rem;

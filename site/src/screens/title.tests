@@ -8,6 +8,8 @@ test "the title lists the five nights, and Enter begins the first" {
   tab = open_tab("/")
   expect tab.texts(css(".name"))
     == ["The Hello", "The Poem", "The Apology", "The Plan", "The Question"]
+  names = tab.bounding_boxes(css(".name"))
+  expect names.all(name => name.x.is_near(names[0].x, 3.0))
   tab.press("enter")
   expect tab.texts(css("h1")) == ["Night 1 The Hello"]
 }
