@@ -4,9 +4,9 @@ import browser
 import ../rules/flight { Flight, Instant }
 import ../rules/puff { Puff }
 import ./labels { draw_labels }
-import ./pen { Color, Pen, disc, placed, serif }
+import ./pen { Color, Pen, disc, placed }
 import ./plumes { draw_puff }
-import ./scene { Scene, night_sky }
+import ./scene { Scene }
 import ./speakers { draw_speaker }
 
 // Below this zoom, moths and flowers shrink more slowly than the garden does.

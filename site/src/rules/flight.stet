@@ -1,6 +1,6 @@
 // One flight up the garden, a tick at a time.
 import ./garden { Garden, garden_size }
-import ./hearing { Hearing, Whiff, whiff_ticks }
+import ./hearing { Hearing, Whiff }
 import ./moth { Moth, Steering }
 import ./puff { ticks_per_second }
 import ./touch { Touch, find_touches, is_real, reaches_either }

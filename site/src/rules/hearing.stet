@@ -35,7 +35,10 @@ pub type Hearing { pub readonly touches: List<Touch>, pub readonly whiffs: List<
     every earlier in 0..later { @whiffs[earlier].start + whiff_ticks <= @whiffs[later].start }
   }
   claim every i in 1..@whiffs.size { @whiffs[i - 1].strongest.tick < @whiffs[i].strongest.tick }
-  // No puff is read twice.
+  // No puff is felt twice, or read twice.
+  claim every later in 0..@touches.size {
+    every earlier in 0..later { @touches[earlier].puff.id != @touches[later].puff.id }
+  }
   claim every later in 0..@whiffs.size {
     every earlier in 0..later {
       @whiffs[earlier].strongest.puff.id != @whiffs[later].strongest.puff.id

@@ -92,8 +92,7 @@ test "scent shows on an antenna that it touches, and not in the air ahead" {
   tab.key_down("up")
   var flight = Flight(Garden(:hello, 1)), lit = 0, unlit = 0
   for _ in 0..20 {
-    wait(250ms)
-    for _ in 0..15 { flight.step(Steering { surge: 1.0 }) }
+    surge_on(edit flight)
     now = flight.trail[flight.tick()]
     for antenna in Antenna.all {
       shown = scent_shown(tab, flight, now.moth.antenna(antenna) + Point(0.0, -12.0))
@@ -128,4 +127,37 @@ test "a key that's let go during a pause doesn't stay held" {
 
   // A moth that went on casting would have left the plume by now.
   expect tab.texts(role(:log)) == ["Dearest stranger, I"]
+}
+
+// Holds the up key for a quarter of a second more, on the page and in `flight` alike.
+fn surge_on(edit flight: Flight) {
+  wait(250ms)
+  for _ in 0..15 { flight.step(Steering { surge: 1.0 }) }
+}
+
+test "a word rises on the side that it touched" {
+  tab = open_garden()
+  tab.key_down("up")
+  var flight = Flight(Garden(:hello, 1))
+  while flight.transcript().last()?.word() != "dreamed" { surge_on(edit flight) }
+  surge_on(edit flight)
+
+  whiff = flight.transcript()[4]
+  height = 60.0 + 0.6 * F64(flight.tick() - whiff.start - 15)
+  above = flight.trail[flight.tick()].moth.at - Point(0.0, height)
+  expect whiff.strongest.side != :both
+  for antenna in Antenna.all {
+    row = List.filled_by(20, i => above + Point(antenna.sign * F64(42 + i), 0.0))
+    is_written = row.any(place => scent_shown(tab, flight, place) == :luna)
+    expect is_written == whiff.strongest.side.includes(antenna)
+  }
+}
+
+test "a flower that's passed at a distance stays hidden in the dark" {
+  tab = open_garden()
+  tab.key_down("up")
+  var flight = Flight(Garden(:hello, 1))
+  flower = flight.garden.meddlers[0].home
+  while flight.trail[flight.tick()].moth.at.y > flower.y { surge_on(edit flight) }
+  expect scent_shown(tab, flight, flower + Point(12.0, 0.0)) is none
 }

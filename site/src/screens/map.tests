@@ -74,3 +74,23 @@ test "picking a word tells where it came from, and what it drowned out" {
   tab.click("Show the whole garden")
   expect tab.count(css(".caption")) == 0 and tab.count(css("[aria-pressed=true]")) == 0
 }
+
+test "the path has a bead of the speaker's color wherever a word was heard" {
+  set_time_limit(120s)
+  tab = open_garden()
+
+  // In a window this low, no words are written over the path.
+  tab.resize(1280, 560)
+  fly_route(tab)
+  wait(3s)
+  flight = route_flight()
+  box = tab.bounding_box(css("canvas"))
+  size = Point(box.width, box.height)
+  camera = Camera.over_all(flight, size)
+
+  // The last two are under the moth.
+  for whiff in flight.transcript()[..29] {
+    at = camera.to_screen(flight.trail[whiff.strongest.tick].moth.at, size)
+    expect speaker_shown(tab, at) == whiff.speaker()
+  }
+}
