@@ -7,7 +7,7 @@
   --radius: 10px;
   --night: #070b16;
   --panel: #0f1526;
-  --secondary: #232c47;
+  --secondary: light-dark(#e4e8f4, #232c47);
   --gold: hsl(44 90% 70%);
   --soft: #a9b3cc;
   --rule: #ffffff1c;
@@ -20,6 +20,14 @@ body {
 dialog {
   width: 19rem;
   background: var(--panel);
+}
+
+.toasts {
+  --toasts-inset: auto 1rem 4.5rem auto;
+}
+
+.toast {
+  background: var(--secondary);
 }
 
 canvas {

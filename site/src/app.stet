@@ -1,3 +1,5 @@
+import widgets/toasts
+
 import ./game
 import ./screens/arrival { Arrival }
 import ./screens/flying { Flying }
@@ -19,5 +21,6 @@ view Page() {
       :ready | :flying | :paused => <Flying/>
       :over => <Arrival/>
     }
+    <toasts.ToastList/>
   </main>
 }

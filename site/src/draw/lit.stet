@@ -2,7 +2,6 @@
 import browser
 
 import ../rules/flight { Flight, Instant }
-import ../rules/puff { Puff }
 import ./labels { draw_labels }
 import ./pen { Color, Pen, disc, placed }
 import ./plumes { draw_puff }

@@ -1,5 +1,6 @@
 // The screen that follows a flight.
 import icons { Icon }
+import widgets/toasts
 
 import ../draw/pen { prefers_stillness }
 import ../game
@@ -82,24 +83,19 @@ view Figures(letter: Letter, ticks: Int) {
 }
 
 view CopyButton(letter: Letter) {
-  var outcome: Text? = none
-
   action copy_letter() {
-    restart if running
+    skip if running
 
     lines = letter.received_lines().map(line_text).join("\n")
     text = "{lines}\n\nThat’s what I heard. Try the same wind: {link_to(game.flight.garden)}"
-    @outcome = if await Clipboard.write(text) { "Copied" } else { "Couldn’t copy" }
-    await sleep(3s)
-    @outcome = none
+    if await Clipboard.write(text) {
+      toasts.show("Copied what you heard, with a link to this wind.", kind: :success)
+    } else {
+      toasts.show("This browser wouldn’t copy it.", kind: :error)
+    }
   }
 
-  <button
-    class="ghost copy"
-    aria-live="polite"
-    disabled={letter.transcript.is_empty()}
-    on.click={copy_letter()}
-  >
-    <Icon name={icons.clipboard}/>{@outcome else "Copy"}
+  <button class="ghost copy" disabled={letter.transcript.is_empty()} on.click={copy_letter()}>
+    <Icon name={icons.clipboard}/>"Copy"
   </button>
 }

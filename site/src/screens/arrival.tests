@@ -64,7 +64,7 @@ test "Copy gives what was heard, and a link to the same garden" {
   tab = open_garden()
   fly_route(tab)
   tab.click("Copy")
-  expect tab.is_visible("Copied")
+  expect tab.is_visible("Copied what you heard, with a link to this wind.")
   lines = (tab.copied() else "").lines().map(line => Text(line))
   expect lines[..6] == tab.texts(css(".received .line"))
   expect lines[7].ends_with("/?night=hello&garden=1")
