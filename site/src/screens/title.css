@@ -9,7 +9,7 @@
   display: flex;
   padding: 1.5rem 6vw;
   overflow-y: auto;
-  background: linear-gradient(90deg, #070b16f2 30%, transparent 62%);
+  background: linear-gradient(90deg, #070b16f2 40%, transparent 60%);
 }
 
 .words {
