@@ -51,6 +51,9 @@ pub fn Flight.ending(self) -> Ending? {
 pub fn Flight.is_behind(self, time: F64) -> Bool { F64(@tick()) < time and @ending() is none }
 
 pub fn Flight.step(edit self, steering: Steering) {
+  // What has been felt is never forgotten.
+  claim identical(@hearing.touches[..old @hearing.touches.size], old @hearing.touches)
+
   // No puff slips past an antenna unfelt.
   claim if old @ending() is none {
     @trail.size == old @trail.size + 1 and every puff in @garden.air_at(@tick()) {
