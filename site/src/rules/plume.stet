@@ -2,7 +2,9 @@
 // flight can be shown again exactly as it was.
 import ./noise { jitter }
 import ./point { Point }
-import ./puff { Puff, PuffId, scatter_at, strength_at }
+import ./puff {
+  Puff, PuffId, a_second_shows, age_fades_and_scatters, radius_at, scatter_at, strength_at,
+}
 import ./speaker { Role, Speaker }
 
 // In garden units for each tick.
@@ -62,11 +64,55 @@ pub fn Plume.middle_at(self, tick: Int, age: Int) -> Point {
 
 fn Plume.phase(self, wave: Int) -> F64 { 3.0 * jitter(@seed, -1 - wave) }
 
+// How old the first word is at tick 0.
+fn Plume.head_start(self) -> Int { ((front_line - @home.y) / wind_speed).to_int_clamped() }
+
+// The tick at which a puff is let go.
+spec fn Plume.birth(self, number: Int) -> Int { number * ticks_per_word - @head_start() }
+
+spec fn Plume.lasts(self, number: Int, tick: Int) -> Bool {
+  0 <= tick - @birth(number) <= lifetime(@speaker.role)
+}
+
+// Whether the puff is this speaker's, and has the word that comes at its place in their speech.
+pub spec fn Plume.says(self, puff: Puff) -> Bool {
+  puff.id.speaker == @speaker
+    and puff.id.number >= 0
+    and puff.word == @words[puff.id.number % @words.size]
+}
+
+// Whether it also has the age, the strength and the width that it should at this tick.
+pub spec fn Plume.gives(self, puff: Puff, tick: Int) -> Bool {
+  @says(puff)
+    and puff.age == tick - @birth(puff.id.number)
+    and 0 <= puff.age <= lifetime(@speaker.role)
+    and puff.strength == strength_at(fresh_strength(@speaker.role), u16(puff.age))
+    and puff.radius == radius_at(u16(puff.age))
+}
+
 // The puffs that are in the air, oldest first.
 pub fn Plume.puffs_at(self, tick: Int) -> List<Puff> {
-  first_age = tick + ((front_line - @home.y) / wind_speed).to_int_clamped()
+  claim every puff in result { @gives(puff, tick) }
+  claim every later in 0..result.size {
+    every earlier in 0..later { result[earlier].id.number < result[later].id.number }
+  }
+
+  // No puff is left out while it lasts.
+  claim every number: Size {
+    if @lasts(number, tick) {
+      any puff in result { puff.id.number == number }
+    }
+  }
+
+  first_age = tick + @head_start()
   var puffs = List<Puff>()
-  for number in 0..=first_age / ticks_per_word {
+  for number in 0..first_age / ticks_per_word + 1 {
+    invariant every done in 0..number {
+      if @lasts(done, tick) {
+        any puff in puffs { puff.id.number == done }
+      }
+    }
+
     age = first_age - number * ticks_per_word
     if 0 <= age <= lifetime(@speaker.role) { puffs.push(@puff(number, u16(age), tick)) }
   }
@@ -86,12 +132,51 @@ fn Plume.puff(self, number: Int, age: u16, tick: Int) -> Puff {
     knots: List.filled_by(knot_count, knot => {
       @middle_at(tick, Int(age) - knot * ticks_per_knot) + @straying(number, knot) * scatter
     }),
-    radius: 8.0 + 30.0 * scatter,
+    radius: radius_at(age),
   }
 }
 
 // How far a knot would be from the middle of the plume, if it were completely scattered.
 fn Plume.straying(self, number: Int, knot: Int) -> Point {
-  curl = (F64(knot) * 1.1 + 9.0 * jitter(@seed + 1, number)).sin()
-  Point(42.0 * jitter(@seed, number) + 17.0 * curl, 10.0 * jitter(@seed + 2, number))
+  curl = (F64(knot) * 1.1 + 9.0 * jitter(@seed +% 1, number)).sin()
+  Point(42.0 * jitter(@seed, number) + 17.0 * curl, 10.0 * jitter(@seed +% 2, number))
+}
+
+// Scent that was let go at one moment has one id and one word for as long as it lasts, and no other
+// scent ever has that id.
+pub proof fn a_puff_keeps_its_id_and_word(plume: Plume, tick: Int, other_tick: Int) {
+  claim every puff in plume.puffs_at(tick) {
+    every other in plume.puffs_at(other_tick) {
+      if tick - puff.age == other_tick - other.age {
+        puff.id == other.id and puff.word == other.word
+      } else {
+        puff.id != other.id
+      }
+    }
+  }
+}
+
+// This covers any two of a plume's puffs, and one puff at two ticks.
+pub proof fn no_puff_grows_stronger_or_narrower(plume: Plume, tick: Int, other_tick: Int) {
+  claim every younger in plume.puffs_at(tick) {
+    every older in plume.puffs_at(other_tick) {
+      if older.age >= younger.age {
+        older.strength <= younger.strength and older.radius >= younger.radius
+      }
+    }
+  } by {
+    age_fades_and_scatters(fresh_strength(plume.speaker.role), u16(younger.age), u16(older.age))
+  }
+}
+
+pub proof fn older_puffs_are_fainter_and_wider(plume: Plume, tick: Int) {
+  claim every younger in plume.puffs_at(tick) {
+    every older in plume.puffs_at(tick) {
+      if older.age > younger.age {
+        older.strength < younger.strength and older.radius > younger.radius
+      }
+    }
+  } by {
+    a_second_shows(fresh_strength(plume.speaker.role), u16(younger.age), u16(older.age))
+  }
 }

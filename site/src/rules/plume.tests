@@ -1,3 +1,6 @@
+import ./garden { Garden }
+import ./night { Night }
+
 // With no gusts, this runs straight down the line x = 0. Its first word is 1000 ticks old at
 // tick 0.
 const calm = Plume {
@@ -39,4 +42,44 @@ test "old puffs stray farther from the middle of the plume" {
   }
 
   expect old_straying > 4.0 * young_straying
+}
+
+// This follows the scent by where it is, which no claim speaks of.
+test "scent that drifts on for a tick is the same puff" (night: Night, seed: Int, tick: u16) {
+  for plume in Garden(night, seed).plumes() {
+    for now in Int(tick)..Int(tick) + ticks_per_word {
+      later = plume.puffs_at(now + 1)
+      for puff in plume.puffs_at(now) {
+        downwind = puff.knots[0] + Point(0.0, 2.0)
+        found = later.filter(it => it.knots[0].distance_to(downwind) < 5.0)
+        if puff.age == lifetime(plume.speaker.role) {
+          expect found.is_empty()
+        } else {
+          expect found.map(it => (it.id, it.word, it.age)) == [(puff.id, puff.word, puff.age + 1)]
+        }
+      }
+    }
+  }
+}
+
+test "every knot of every puff strays farther as it ages" (night: Night, seed: Int, tick: u16) {
+  for plume in Garden(night, seed).plumes() {
+    later = plume.puffs_at(Int(tick) + 60)
+    for puff in plume.puffs_at(tick) {
+      aged = later.first_where(it => it.id == puff.id) else continue
+      for knot in 0..puff.knots.size {
+        expect off_middle(plume, aged, knot, Int(tick) + 60) > off_middle(plume, puff, knot, tick)
+      }
+    }
+  }
+}
+
+fn off_middle(plume: Plume, puff: Puff, knot: Int, tick: Int) -> F64 {
+  puff.knots[knot].distance_to(plume.middle_at(tick, puff.age - knot * ticks_per_knot))
+}
+
+test "an old puff is shown less boldly than a young one, but can still be read" {
+  clarities = calm.puffs_at(260).map(puff => puff.clarity())
+  expect clarities == clarities.sorted()
+  expect 0.7 < clarities[0] < 0.75 and clarities.last() == 1.0
 }
