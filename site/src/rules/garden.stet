@@ -5,6 +5,7 @@ import ./night { Night, Part }
 import ./plume { Plume, front_line, wind_speed }
 import ./point { Point }
 import ./puff { Puff }
+import ./scripts { small_talk }
 
 pub const garden_size = Point(1600.0, 2440.0)
 
@@ -17,9 +18,27 @@ const greeting_line = 2290.0
 // About how far upwind a player gets in a tick.
 const usual_pace = 1.4
 
-pub data Garden { night: Night, seed: Int, admirer: Plume, meddlers: List<Plume>, start: Point }
+// `message` has the admirer's lines of words.
+pub type Garden {
+  pub readonly night: Night,
+  pub readonly seed: Int,
+  pub readonly message: List<List<Text>>,
+  pub readonly admirer: Plume,
+  pub readonly meddlers: List<Plume>,
+  pub start: Point,
+}
+  // What she means is what her puffs say.
+  claim @admirer.words == @message.flat_map(line => line)
+  // Nobody has two plumes, or their puffs would share ids.
+  claim @admirer.speaker == :luna and every plume in @meddlers { plume.speaker != :luna }
+  claim every later in 0..@meddlers.size {
+    every earlier in 0..later { @meddlers[earlier].speaker != @meddlers[later].speaker }
+  }
 
 pub fn Garden.new(night: Night, seed: Int) -> Garden {
+  claim result.night == night and result.seed == seed
+  claim result.message == night.script().message.lines()
+
   var rng = random.new(seed)
   script = night.script()
 
@@ -38,7 +57,14 @@ pub fn Garden.new(night: Night, seed: Int) -> Garden {
     side = -side
   }
 
-  Garden { night, seed, admirer, meddlers, start }
+  Garden { night, seed, message: script.message.lines(), admirer, meddlers, start }
+}
+
+// Gives everyone a line to say in place of their part.
+pub fn Garden.make_small_talk(edit self) {
+  @message = [small_talk(:admirer)]
+  @admirer.words = small_talk(:admirer)
+  for edit plume in @meddlers { plume.words = small_talk(plume.speaker.role) }
 }
 
 // Slants the plume so that its first word comes straight to the moth.
@@ -82,7 +108,51 @@ fn ticks_to_go(distance: F64, speed: F64) -> Int { (distance / speed).to_int_cla
 
 pub fn Garden.plumes(self) -> List<Plume> { @meddlers + [@admirer] }
 
+pub spec fn Garden.gives(self, puff: Puff, tick: Int) -> Bool {
+  @admirer.gives(puff, tick) or any plume in @meddlers { plume.gives(puff, tick) }
+}
+
 // Every puff that's in the air. The admirer's come first, and so win an exact tie.
 pub fn Garden.air_at(self, tick: Int) -> List<Puff> {
-  @admirer.puffs_at(tick) + @meddlers.flat_map(plume => plume.puffs_at(tick))
+  claim every puff in result { @gives(puff, tick) }
+  claim has_no_id_twice(result) and has_luna_first(result)
+
+  var air = @admirer.puffs_at(tick)
+  for done, plume in @meddlers {
+    invariant every puff in air { @gives(puff, tick) }
+    invariant has_no_id_twice(air)
+    invariant has_luna_first(air)
+    invariant every puff in air {
+      every later in done..@meddlers.size { puff.id.speaker != @meddlers[later].speaker }
+    }
+
+    air.append(plume.puffs_at(tick))
+  }
+
+  air
+}
+
+spec fn has_no_id_twice(air: [Puff]) -> Bool {
+  every later in 0..air.size {
+    every earlier in 0..later { air[earlier].id != air[later].id }
+  }
+}
+
+pub spec fn has_luna_first(air: [Puff]) -> Bool {
+  every later in 0..air.size {
+    every earlier in 0..later {
+      if air[later].is_from_luna() { air[earlier].is_from_luna() }
+    }
+  }
+}
+
+// Whenever an id is met again, it's on the same scent: one word, that was let go at one moment.
+pub proof fn an_id_names_one_puff(garden: Garden, tick: Int, other_tick: Int) {
+  claim every puff in garden.air_at(tick) {
+    every other in garden.air_at(other_tick) {
+      if puff.id == other.id {
+        puff.word == other.word and tick - puff.age == other_tick - other.age
+      }
+    }
+  }
 }

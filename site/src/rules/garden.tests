@@ -16,3 +16,13 @@ test "the air has everyone's puffs, and no two share an id" (night: Night, seed:
   expect Set.of(air.map(puff => puff.id)).size == air.size
   expect Set.of(air.map(puff => puff.id.speaker)).size == night.script().meddlers.size + 1
 }
+
+test "everyone's puffs say their own part" (night: Night, seed: Int, tick: u16) {
+  script = night.script()
+  for puff in Garden(night, seed).air_at(tick) {
+    part = (script.meddlers + [script.message]).first_where(it => it.speaker == puff.id.speaker)
+      else panic("a stranger is speaking")
+    words = part.text.words().list()
+    expect puff.word == words[puff.id.number % words.size]
+  }
+}

@@ -16,7 +16,7 @@ test "there's no hint at the start, or in the admirer's plume" {
 test "the hint fits the way that the moth is lost" {
   expect hint_for(flown_straight(:hello, 1, Steering { cast: 1.0 })) == :cast
   expect hint_for(flown_straight(:hello, 1, Steering { cast: 1.0, surge: 1.0 })) == :overshot
-  garden = Garden(:hello, 1)
-  expect hovering_in(Garden { ..garden, start: garden.meddlers[0].middle_at(0, 30) })
-    == :wrong_scent
+  var garden = Garden(:hello, 1)
+  garden.start = garden.meddlers[0].middle_at(0, 30)
+  expect hovering_in(garden) == :wrong_scent
 }

@@ -13,7 +13,7 @@ pub data MeantWord { word: Text, fate: Fate }
 pub data Letter { message: List<List<Text>>, transcript: List<Whiff>, touches: List<Touch> }
 
 pub fn Letter.new(flight: Flight) -> Letter {
-  message = flight.garden.night.script().message.lines()
+  message = flight.garden.message
   Letter { message, transcript: flight.transcript(), touches: flight.hearing.touches }
 }
 

@@ -26,6 +26,14 @@ pub fn Part.words(self) -> List<Text> { @lines().flat_map(line => line) }
 
 // The admirer's message, and the parts of those who muddle it.
 pub data Script { message: Part, meddlers: List<Part> }
+  where message.speaker == :luna and are_other_voices(meddlers)
+
+fn are_other_voices(parts: [Part]) -> Bool {
+  every later in 0..parts.size {
+    parts[later].speaker != :luna
+      and every earlier in 0..later { parts[earlier].speaker != parts[later].speaker }
+  }
+}
 
 pub fn Night.script(self) -> Script {
   match self {

@@ -14,6 +14,8 @@ pub data PuffId { speaker: Speaker, number: Int }
 // The scent fills a circle of `radius` around each of the `knots`, which lie in a row.
 pub data Puff { id: PuffId, word: Text, age: Int, strength: Int, knots: List<Point>, radius: F64 }
 
+pub spec fn Puff.is_from_luna(self) -> Bool { @id.speaker == :luna }
+
 pub fn Puff.overlaps(self, center: Point, radius: F64) -> Bool {
   @knots.any(knot => knot.distance_to(center) <= @radius + radius)
 }

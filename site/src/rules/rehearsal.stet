@@ -2,24 +2,15 @@
 import ./flight { Flight }
 import ./garden { Garden }
 import ./instinct { Instinct }
-import ./speaker { Role }
 
 // It opens this many ticks into a flight, where two plumes cross.
 const head_start = 400.0
-
-// These stand in for the night's own lines, so as not to give those away.
-table small_talk(role: Role) -> List<Text> {
-  :admirer => ["Follow", "the", "gold", "and", "find", "me."]
-  :flower  => ["Sniff", "our", "petals", "and", "save", "big."]
-  :rival   => ["Forget", "her", "and", "look", "at", "Gerald."]
-}
 
 pub type Rehearsal { pub readonly flight: Flight, pub readonly time: F64, instinct: Instinct }
 
 pub fn Rehearsal.new(seed: Int) -> Rehearsal {
   var garden = Garden(:hello, seed)
-  garden.admirer.words = small_talk(:admirer)
-  for edit plume in garden.meddlers { plume.words = small_talk(plume.speaker.role) }
+  garden.make_small_talk()
   var rehearsal = Rehearsal { flight: Flight(garden), time: 0.0, instinct: Instinct() }
   rehearsal.fly_for(head_start)
   rehearsal

@@ -4,6 +4,14 @@
 // word from one takes the place of a word from another, the line still reads as a sentence. Each
 // part ends with a question and then a signature.
 import ./night { Part, Script }
+import ./speaker { Role }
+
+// Behind the title, these stand in for a night's own lines, so as not to give those away.
+pub table small_talk(role: Role) -> List<Text> {
+  :admirer => ["Follow", "the", "gold", "and", "find", "me."]
+  :flower  => ["Sniff", "our", "petals", "and", "save", "big."]
+  :rival   => ["Forget", "her", "and", "look", "at", "Gerald."]
+}
 
 pub const hello = Script {
   message: Part {
