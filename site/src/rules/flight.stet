@@ -3,7 +3,7 @@ import ./garden { Garden, garden_size }
 import ./hearing { Hearing, Whiff }
 import ./moth { Moth, Steering }
 import ./puff { ticks_per_second }
-import ./touch { Touch, find_touches, is_real, reaches_either }
+import ./touch { Touch, are_just_the_real_touches, find_touches, is_real, reaches_either }
 
 pub const dawn_tick = 90 * ticks_per_second
 
@@ -22,6 +22,14 @@ pub type Flight {
   pub readonly hearing: Hearing,
 }
   claim @trail.size > 0
+  // What lights the antennae at each tick is just what was touching them.
+  claim every tick, instant in @trail {
+    are_just_the_real_touches(instant.touches, @garden.air_at(tick), instant.moth, tick)
+  }
+  // A puff is felt as soon as it touches.
+  claim every tick, instant in @trail {
+    every touch in instant.touches { @hearing.had_felt(touch.puff.id, tick) }
+  }
   // Whatever is felt or heard was in the garden's air, and within reach of the moth's antennae at
   // that very tick.
   claim every touch in @hearing.touches { happened(touch, @garden, @trail) }
@@ -32,8 +40,13 @@ spec fn happened(touch: Touch, garden: Garden, trail: [Instant]) -> Bool {
 }
 
 pub fn Flight.new(garden: Garden) -> Flight {
-  start = Instant { moth: Moth { at: garden.start }, touches: [] }
-  Flight { garden, trail: [start], hearing: Hearing() }
+  claim identical(result.garden, garden) and result.tick() == 0
+
+  moth = Moth { at: garden.start }
+  touches = find_touches(garden.air_at(0), moth, 0)
+  var hearing = Hearing()
+  hearing.feel_all(touches, proof_only(0))
+  Flight { garden, trail: [Instant { moth, touches }], hearing }
 }
 
 pub fn Flight.tick(self) -> Int { @trail.size - 1 }
@@ -51,6 +64,10 @@ pub fn Flight.ending(self) -> Ending? {
 pub fn Flight.is_behind(self, time: F64) -> Bool { F64(@tick()) < time and @ending() is none }
 
 pub fn Flight.step(edit self, steering: Steering) {
+  // The past is never rewritten, and nothing happens after the end.
+  claim identical(@garden, old @garden) and identical(@trail[..old @trail.size], old @trail)
+  claim if old @ending() is not none { identical(self, old self) }
+
   // What has been felt is never forgotten.
   claim identical(@hearing.touches[..old @hearing.touches.size], old @hearing.touches)
 
@@ -65,8 +82,8 @@ pub fn Flight.step(edit self, steering: Steering) {
   tick = @trail.size
   moth = @trail[tick - 1].moth.flown(steering, garden_size)
   touches = find_touches(@garden.air_at(tick), moth, tick)
+  @hearing.feel_all(touches, proof_only(tick))
   @trail.push(Instant { moth, touches })
-  for touch in touches { @hearing.feel(touch) }
 }
 
 // The words heard so far. A whiff is held back while a stronger puff could still join it.

@@ -1,5 +1,6 @@
-import ./flying { flown_by_instinct, flown_straight }
+import ./flying { Outing, flown_by_instinct, flown_straight }
 import ./instinct { Instinct }
+import ./moth { Antenna }
 import ./night { Night }
 import ./puff { Puff, PuffId }
 
@@ -7,9 +8,10 @@ import ./puff { Puff, PuffId }
 // touches.
 fn plain_transcript(flight: Flight) -> List<PuffId> {
   var seen = Set<PuffId>(), groups = List<List<Puff>>(), group_start = -100
-  for tick in 1..=flight.tick() {
+  for tick in 0..=flight.tick() {
+    moth = flight.trail[tick].moth
     for puff in flight.garden.air_at(tick) {
-      if seen.has(puff.id) or not is_brushed(flight.trail[tick].moth, puff) { continue }
+      if seen.has(puff.id) or not Antenna.all.any(it => is_brushed(moth, it, puff)) { continue }
       seen.add(puff.id)
       if tick - group_start >= 15 {
         groups.push([])
@@ -23,14 +25,9 @@ fn plain_transcript(flight: Flight) -> List<PuffId> {
   groups.map(group => group.sorted_by(puff => -puff.strength)[0].id)
 }
 
-fn is_brushed(moth: Moth, puff: Puff) -> Bool {
-  for tip in [moth.antenna(:left), moth.antenna(:right)] {
-    for knot in puff.knots {
-      if (knot.x - tip.x).hypot(knot.y - tip.y) <= puff.radius + 11.0 { return true }
-    }
-  }
-
-  false
+fn is_brushed(moth: Moth, antenna: Antenna, puff: Puff) -> Bool {
+  tip = moth.antenna(antenna)
+  puff.knots.any(knot => (knot.x - tip.x).hypot(knot.y - tip.y) <= puff.radius + 11.0)
 }
 
 fn heard_ids(flight: Flight) -> List<PuffId> {
@@ -41,6 +38,28 @@ test "a whole flight's transcript matches a plain model" {
   flight = flown_by_instinct(each(Night.all), each(0..2))
   expect flight.transcript().size > 25
   expect heard_ids(flight) == plain_transcript(flight)
+}
+
+test "however it's steered, the transcript matches that model" (outing: Outing) {
+  flight = outing.flown()
+  expect heard_ids(flight) == plain_transcript(flight)
+}
+
+test "each antenna is lit by just the puffs that brush it, new or not" (outing: Outing) {
+  flight = outing.flown()
+  for tick, instant in flight.trail {
+    air = flight.garden.air_at(tick)
+    for antenna in Antenna.all {
+      lighting = instant.touches.filter(touch => touch.side.includes(antenna))
+      expect lighting.map(it => it.puff) == air.filter(it => is_brushed(instant.moth, antenna, it))
+    }
+  }
+}
+
+test "a moth that starts inside a puff feels it at once" {
+  var garden = Garden(:hello, 1)
+  garden.start = garden.air_at(0)[0].knots[0]
+  expect Flight(garden).hearing.touches.map(it => (it.puff.word, it.tick)) == [("Dearest", 0)]
 }
 
 test "a moth that drops back and weaves through the same puffs reads each once" {

@@ -79,6 +79,36 @@ pub fn Hearing.feel(edit self, touch: Touch) {
   }
 }
 
+// Takes in all that's touching at one tick.
+pub fn Hearing.feel_all(edit self, touching: [Touch], tick: ProofOnly<Int>) {
+  proved require every earlier in @touches { earlier.tick < tick }
+  proved require every touch in touching { touch.tick == tick }
+  claim @adds_only(touching, old self)
+  claim every touch in touching { @had_felt(touch.puff.id, tick) }
+
+  for done, touch in touching {
+    invariant @adds_only(touching, old self)
+    invariant every earlier in @touches { earlier.tick <= tick }
+    invariant every i in 0..done { @had_felt(touching[i].puff.id, tick) }
+
+    @feel(touch)
+  }
+}
+
+// Whether it has all the touches that it had before, and then only some of these.
+pub spec fn Hearing.adds_only(self, touching: [Touch], before: Hearing) -> Bool {
+  before.touches.size <= @touches.size
+    and identical(@touches[..before.touches.size], before.touches)
+    and every i in before.touches.size..@touches.size {
+      any touch in touching { identical(touch, @touches[i]) }
+    }
+}
+
+// Whether this puff was felt at this tick, or sooner.
+pub spec fn Hearing.had_felt(self, id: PuffId, tick: Int) -> Bool {
+  any touch in @touches { touch.puff.id == id and touch.tick <= tick }
+}
+
 // The weaker puffs that arrived in this whiff. They're spent, and are never heard.
 pub fn Hearing.drowned_by(self, whiff: Whiff) -> List<Touch> {
   @touches.filter(touch => whiff.covers(touch.tick) and touch.puff.id != whiff.strongest.puff.id)

@@ -19,6 +19,7 @@ pub table Side.includes(self, antenna: Antenna) -> Bool {
 
 // Whether some part of the puff is within reach of this antenna.
 pub spec fn reaches(puff: Puff, moth: Moth, antenna: Antenna) -> Bool {
+  opaque
   any knot in puff.knots {
     knot.distance_to(moth.antenna(antenna)) <= puff.radius + antenna_radius
   }
@@ -35,6 +36,21 @@ pub spec fn is_real(touch: Touch, air: [Puff], moth: Moth) -> Bool {
     and reaches(touch.puff, moth, :right) == (touch.side != :left)
 }
 
+// Whether none of them is made up, and no puff within reach is left out.
+pub spec fn are_just_the_real_touches(
+  touches: [Touch],
+  air: [Puff],
+  moth: Moth,
+  tick: Int,
+) -> Bool {
+  (every touch in touches { touch.tick == tick and is_real(touch, air, moth) })
+    and every puff in air {
+      if reaches_either(puff, moth) {
+        any touch in touches { identical(touch.puff, puff) }
+      }
+    }
+}
+
 table side_of(is_on_left: Bool, is_on_right: Bool) -> Side? {
   true  | true  => :both
   true  | false => :left
@@ -43,12 +59,7 @@ table side_of(is_on_left: Bool, is_on_right: Bool) -> Side? {
 }
 
 pub fn find_touches(air: [Puff], moth: Moth, tick: Int) -> List<Touch> {
-  claim every touch in result { touch.tick == tick and is_real(touch, air, moth) }
-  claim every puff in air {
-    if reaches_either(puff, moth) {
-      any touch in result { touch.puff.id == puff.id }
-    }
-  }
+  claim are_just_the_real_touches(result, air, moth, tick)
 
   (left, right) = (moth.antenna(:left), moth.antenna(:right))
   air.filter_map(puff => {
