@@ -34,6 +34,7 @@ pub type Flight {
   // that very tick.
   claim every touch in @hearing.touches { happened(touch, @garden, @trail) }
   claim every whiff in @hearing.whiffs { happened(whiff.strongest, @garden, @trail) }
+  claim @hearing.favors_luna()
 
 spec fn happened(touch: Touch, garden: Garden, trail: [Instant]) -> Bool {
   0 <= touch.tick < trail.size and is_real(touch, garden.air_at(touch.tick), trail[touch.tick].moth)

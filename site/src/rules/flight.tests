@@ -1,4 +1,5 @@
 import ./flying { Outing, flown_by_instinct, flown_straight }
+import ./garden { dead_heat }
 import ./instinct { Instinct }
 import ./moth { Antenna }
 import ./night { Night }
@@ -71,6 +72,15 @@ test "a moth that drops back and weaves through the same puffs reads each once" 
 
   while flight.ending() is none { instinct.fly(edit flight) }
   expect heard_ids(flight) == plain_transcript(flight)
+}
+
+test "Luna wins a tie at the same instant, and loses to a puff that's any stronger" {
+  (nearer, strength, word) = each((0.0, 360, "moon"), (6.0, 361, "mulch"))
+  var flight = Flight(dead_heat(nearer))
+  for _ in 0..15 { flight.step(Steering {}) }
+  felt = flight.hearing.touches.map(it => (it.puff.word, it.tick, it.puff.strength))
+  expect felt.sorted() == [("moon", 0, 360), ("mulch", 0, strength)]
+  expect flight.transcript().map(it => Text(it.word())) == [word]
 }
 
 test "a word that has been shown is never changed" {

@@ -26,3 +26,26 @@ test "everyone's puffs say their own part" (night: Night, seed: Int, tick: u16) 
     expect puff.word == words[puff.id.number % words.size]
   }
 }
+
+// The moth starts inside both Luna's "moon" and Rose's "mulch". They're 640 and 500 ticks old,
+// which makes them equally strong, unless Rose is moved `nearer`.
+pub fn dead_heat(nearer: F64) -> Garden {
+  calm = Plume {
+    speaker: :luna,
+    words: ["moon"],
+    home: Point(800.0, 950.0),
+    slant: 0.0,
+    gustiness: 0.0,
+    seed: 5,
+  }
+
+  rose = Plume { ..calm, speaker: :rose, words: ["mulch"], home: Point(800.0, 1230.0 + nearer) }
+  Garden {
+    night: :hello,
+    seed: 0,
+    message: [["moon"]],
+    admirer: calm,
+    meddlers: [rose],
+    start: Point(800.0, 2250.0),
+  }
+}

@@ -1,7 +1,7 @@
 // Turns touches into words. The brief's rules about the transcript are the claims on `Hearing`.
 import ./puff { PuffId }
 import ./speaker { Speaker }
-import ./touch { Touch }
+import ./touch { Touch, starts_with_luna }
 
 // A whiff begins when a new puff touches an antenna, and lasts for a quarter of a second. Puffs
 // that first touch during the same whiff have arrived together.
@@ -50,6 +50,29 @@ pub type Hearing { pub readonly touches: List<Touch>, pub readonly whiffs: List<
       if is_during(touch, whiff) { touch.puff.strength <= whiff.strongest.puff.strength }
     }
   }
+  // A tie goes to the puff that touched first.
+  claim every whiff in @whiffs {
+    every touch in @touches {
+      if is_tied(touch, whiff) { whiff.strongest.tick <= touch.tick }
+    }
+  }
+
+// Whether Luna has won each tie with a puff that touched at the same instant as hers.
+pub spec fn Hearing.favors_luna(self) -> Bool {
+  every whiff in @whiffs {
+    every touch in @touches {
+      if touch.puff.is_from_luna()
+          and is_tied(touch, whiff)
+          and touch.tick == whiff.strongest.tick {
+        whiff.strongest.puff.is_from_luna()
+      }
+    }
+  }
+}
+
+spec fn is_tied(touch: Touch, whiff: Whiff) -> Bool {
+  is_during(touch, whiff) and touch.puff.strength == whiff.strongest.puff.strength
+}
 
 spec fn is_during(touch: Touch, whiff: Whiff) -> Bool {
   0 <= touch.tick - whiff.start < whiff_ticks
@@ -69,6 +92,13 @@ pub fn Hearing.feel(edit self, touch: Touch) {
     identical(@touches, old @touches + [touch])
   }
 
+  // Luna wins her ties by being felt before the others.
+  spec is_in_turn = every earlier in old @touches {
+    if earlier.tick == touch.tick and touch.puff.is_from_luna() { earlier.puff.is_from_luna() }
+  }
+
+  claim if is_in_turn and old @favors_luna() { @favors_luna() }
+
   if @has_felt(touch.puff.id) { return }
   @touches.push(touch)
   last = @whiffs.size - 1
@@ -85,9 +115,11 @@ pub fn Hearing.feel_all(edit self, touching: [Touch], tick: ProofOnly<Int>) {
   proved require every touch in touching { touch.tick == tick }
   claim @adds_only(touching, old self)
   claim every touch in touching { @had_felt(touch.puff.id, tick) }
+  claim if starts_with_luna(touching) and old @favors_luna() { @favors_luna() }
 
   for done, touch in touching {
-    invariant @adds_only(touching, old self)
+    invariant if starts_with_luna(touching) and old @favors_luna() { @favors_luna() }
+    invariant @adds_only(touching[..done], old self)
     invariant every earlier in @touches { earlier.tick <= tick }
     invariant every i in 0..done { @had_felt(touching[i].puff.id, tick) }
 

@@ -44,4 +44,10 @@ test "a whiff lasts for 15 ticks from its first touch" {
 
 test "a tie goes to the puff that was felt first" {
   expect words_of([touch_of(:rose, 0, 100, 3), touch_of(:luna, 0, 100, 3)]) == "rose0"
+  expect words_of([touch_of(:rose, 0, 100, 3), touch_of(:luna, 0, 100, 4)]) == "rose0"
+}
+
+test "a puff that was felt before can't drown out a later one" {
+  touches = [touch_of(:rose, 0, 900, 0), touch_of(:luna, 0, 100, 20), touch_of(:rose, 0, 880, 20)]
+  expect words_of(touches) == "rose0 luna0"
 }

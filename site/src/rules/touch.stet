@@ -1,4 +1,5 @@
 // Finds which puffs are touching the moth's antennae.
+import ./garden { has_luna_first }
 import ./moth { Antenna, Moth, antenna_radius }
 import ./puff { Puff }
 
@@ -51,6 +52,15 @@ pub spec fn are_just_the_real_touches(
     }
 }
 
+// Whether any of Luna's touches come before everyone else's.
+pub spec fn starts_with_luna(touches: [Touch]) -> Bool {
+  every later in 0..touches.size {
+    every earlier in 0..later {
+      if touches[later].puff.is_from_luna() { touches[earlier].puff.is_from_luna() }
+    }
+  }
+}
+
 table side_of(is_on_left: Bool, is_on_right: Bool) -> Side? {
   true  | true  => :both
   true  | false => :left
@@ -60,6 +70,7 @@ table side_of(is_on_left: Bool, is_on_right: Bool) -> Side? {
 
 pub fn find_touches(air: [Puff], moth: Moth, tick: Int) -> List<Touch> {
   claim are_just_the_real_touches(result, air, moth, tick)
+  claim if has_luna_first(air) { starts_with_luna(result) }
 
   (left, right) = (moth.antenna(:left), moth.antenna(:right))
   air.filter_map(puff => {
