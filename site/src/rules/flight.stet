@@ -69,6 +69,10 @@ pub fn Flight.step(edit self, steering: Steering) {
   claim identical(@garden, old @garden) and identical(@trail[..old @trail.size], old @trail)
   claim if old @ending() is not none { identical(self, old self) }
 
+  // A word that has been shown is never changed, or taken back.
+  claim (old @transcript()).size <= @transcript().size
+  claim every i, shown in old @transcript() { identical(@transcript()[i], shown) }
+
   // What has been felt is never forgotten.
   claim identical(@hearing.touches[..old @hearing.touches.size], old @hearing.touches)
 
@@ -91,6 +95,9 @@ pub fn Flight.step(edit self, steering: Steering) {
 pub fn Flight.transcript(self) -> [Whiff] {
   claim identical(result, @hearing.whiffs[..result.size])
   claim result.size >= @hearing.whiffs.size - if @ending() is none { 1 } else { 0 }
+  claim every i, whiff in @hearing.whiffs {
+    (i < result.size) == (@ending() is not none or whiff.ends_before(@trail.size))
+  }
 
   whiffs = @hearing.whiffs
   is_waiting = @ending() is none and whiffs.last() is some(last) and last.covers(@trail.size)

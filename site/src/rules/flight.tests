@@ -4,6 +4,7 @@ import ./instinct { Instinct }
 import ./moth { Antenna }
 import ./night { Night }
 import ./puff { Puff, PuffId }
+import ./point { Point }
 
 // Works the transcript out again from the moth's path, without the code that finds or hears
 // touches.
@@ -41,8 +42,10 @@ test "a whole flight's transcript matches a plain model" {
   expect heard_ids(flight) == plain_transcript(flight)
 }
 
-test "however it's steered, the transcript matches that model" (outing: Outing) {
-  flight = outing.flown()
+test "however it's steered, the words that are shown on the way match that model" (outing: Outing) {
+  var shown = List<PuffId>()
+  flight = outing.watched(now => shown.extend(heard_ids(now)[shown.size..]))
+  expect shown == heard_ids(flight)
   expect heard_ids(flight) == plain_transcript(flight)
 }
 
@@ -90,6 +93,22 @@ test "a word that has been shown is never changed" {
     instinct.fly(edit flight)
     expect heard_ids(flight)[..before.size] == before
   }
+}
+
+test "a word is shown on the last tick of its whiff, and no sooner" {
+  var flight = Flight(dead_heat(0.0))
+  for _ in 0..13 { flight.step(Steering {}) }
+  expect flight.hearing.whiffs.size == 1 and flight.transcript().is_empty()
+  flight.step(Steering {})
+  expect flight.transcript().size == 1
+}
+
+test "arriving shows a word whose whiff is still open" {
+  var garden = dead_heat(0.0)
+  garden.start = garden.admirer.home + Point(21.0, 60.0)
+  flight = Flight(garden)
+  expect flight.ending() == :arrived
+  expect flight.transcript().map(it => Text(it.word())) == ["moon"]
 }
 
 test "the first word reaches a moth that hovers or surges" (night: Night, seed: Int) {

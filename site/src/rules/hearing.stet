@@ -16,6 +16,9 @@ pub fn Whiff.speaker(self) -> Speaker { @strongest.puff.id.speaker }
 
 pub fn Whiff.covers(self, tick: Int) -> Bool { @start <= tick < @start + whiff_ticks }
 
+// Whether it's too late for a puff that touches at this tick to join it.
+pub spec fn Whiff.ends_before(self, tick: Int) -> Bool { @start + whiff_ticks <= tick }
+
 // `touches` has the first touch of each puff, whether it was heard or drowned out.
 pub type Hearing { pub readonly touches: List<Touch>, pub readonly whiffs: List<Whiff> }
   // Every word comes from a touch that was made during its whiff.
@@ -92,6 +95,8 @@ pub fn Hearing.feel(edit self, touch: Touch) {
     identical(@touches, old @touches + [touch])
   }
 
+  claim @keeps_words(old self, touch.tick)
+
   // Luna wins her ties by being felt before the others.
   spec is_in_turn = every earlier in old @touches {
     if earlier.tick == touch.tick and touch.puff.is_from_luna() { earlier.puff.is_from_luna() }
@@ -113,13 +118,13 @@ pub fn Hearing.feel(edit self, touch: Touch) {
 pub fn Hearing.feel_all(edit self, touching: [Touch], tick: ProofOnly<Int>) {
   proved require every earlier in @touches { earlier.tick < tick }
   proved require every touch in touching { touch.tick == tick }
-  claim @adds_only(touching, old self)
+  claim @adds_only(touching, old self) and @keeps_words(old self, tick)
   claim every touch in touching { @had_felt(touch.puff.id, tick) }
   claim if starts_with_luna(touching) and old @favors_luna() { @favors_luna() }
 
   for done, touch in touching {
     invariant if starts_with_luna(touching) and old @favors_luna() { @favors_luna() }
-    invariant @adds_only(touching[..done], old self)
+    invariant @adds_only(touching[..done], old self) and @keeps_words(old self, tick)
     invariant every earlier in @touches { earlier.tick <= tick }
     invariant every i in 0..done { @had_felt(touching[i].puff.id, tick) }
 
@@ -134,6 +139,13 @@ pub spec fn Hearing.adds_only(self, touching: [Touch], before: Hearing) -> Bool 
     and every i in before.touches.size..@touches.size {
       any touch in touching { identical(touch, @touches[i]) }
     }
+}
+
+// Whether each whiff that had ended before this tick is still as it was.
+pub spec fn Hearing.keeps_words(self, before: Hearing, tick: Int) -> Bool {
+  before.whiffs.size <= @whiffs.size and every i, whiff in before.whiffs {
+    if whiff.ends_before(tick) { identical(@whiffs[i], whiff) }
+  }
 }
 
 // Whether this puff was felt at this tick, or sooner.
