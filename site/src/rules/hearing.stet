@@ -153,7 +153,17 @@ pub spec fn Hearing.had_felt(self, id: PuffId, tick: Int) -> Bool {
   any touch in @touches { touch.puff.id == id and touch.tick <= tick }
 }
 
+pub spec fn Whiff.drowns(self, touch: Touch) -> Bool {
+  is_during(touch, self)
+    and touch.puff.id != @strongest.puff.id
+    and touch.puff.strength <= @strongest.puff.strength
+}
+
 // The weaker puffs that arrived in this whiff. They're spent, and are never heard.
 pub fn Hearing.drowned_by(self, whiff: Whiff) -> List<Touch> {
+  claim if any heard in @whiffs { identical(heard, whiff) } {
+    identical(result, @touches.filter(touch => whiff.drowns(touch)))
+  }
+
   @touches.filter(touch => whiff.covers(touch.tick) and touch.puff.id != whiff.strongest.puff.id)
 }

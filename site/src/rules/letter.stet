@@ -1,8 +1,9 @@
 // Sets the transcript beside the message that the admirer meant to send.
 import ./flight { Flight }
-import ./hearing { Whiff }
+import ./hearing { Hearing, Whiff }
+import ./puff { Puff }
 import ./speaker { Speaker }
-import ./touch { Touch }
+import ./touch { Touch, reaches_either }
 
 // What became of a word of the message. A whiff is where it was heard, or drowned out.
 pub type Fate = heard(Whiff) | drowned(Whiff) | missed
@@ -10,21 +11,33 @@ pub type Fate = heard(Whiff) | drowned(Whiff) | missed
 pub data MeantWord { word: Text, fate: Fate }
 
 // `message` has the admirer's lines of words.
-pub data Letter { message: List<List<Text>>, transcript: List<Whiff>, touches: List<Touch> }
+pub data Letter { message: List<List<Text>>, hearing: Hearing }
 
 pub fn Letter.new(flight: Flight) -> Letter {
-  message = flight.garden.message
-  Letter { message, transcript: flight.transcript(), touches: flight.hearing.touches }
+  claim identical(result.message, flight.garden.message)
+    and identical(result.hearing, flight.hearing)
+  claim if flight.ending() is not none { identical(result.transcript(), flight.transcript()) }
+
+  Letter { message: flight.garden.message, hearing: flight.hearing }
 }
 
-pub fn Letter.message_size(self) -> Int { @message.sum(line => line.size) }
+pub fn Letter.transcript(self) -> [Whiff] { @hearing.whiffs }
+
+// A word's place in the message is its position in this list.
+spec fn Letter.words(self) -> [Text] { @message.flat_map(line => line) }
+
+pub fn Letter.message_size(self) -> Int {
+  claim result == @words().size
+
+  @message.sum(line => line.size)
+}
 
 // The transcript, broken into lines where the speakers broke theirs.
 pub fn Letter.received_lines(self) -> List<List<Whiff>> {
-  claim identical(result.flat_map(line => line), @transcript)
+  claim identical(result.flat_map(line => line), @transcript())
 
   var lines = List<List<Whiff>>(), line = List<Whiff>(), latest = 0
-  for whiff in @transcript {
+  for whiff in @transcript() {
     number = @line_number(whiff)
     if number > latest and not line.is_empty() { lines.push(replace(edit line, [])) }
     latest = max(latest, number)
@@ -57,8 +70,15 @@ fn Letter.line_number(self, whiff: Whiff) -> Int {
 }
 
 pub fn Letter.meant_lines(self) -> List<List<MeantWord>> {
+  claim result.size == @message.size and every i, line in result { line.size == @message[i].size }
+  claim @are_meant(result.flat_map(line => line), @words())
+
   var lines = List<List<MeantWord>>(), place = 0
-  for line in @message {
+  for done, line in @message {
+    invariant lines.size == done and every i, meant in lines { meant.size == @message[i].size }
+    invariant place == @message[..done].flat_map(it => it).size
+    invariant @are_meant(lines.flat_map(it => it), @message[..done].flat_map(it => it))
+
     lines.push(List.filled_by(line.size, i => MeantWord { word: line[i], fate: @fate(place + i) }))
     place += line.size
   }
@@ -66,14 +86,46 @@ pub fn Letter.meant_lines(self) -> List<List<MeantWord>> {
   lines
 }
 
+// Whether these are the words, in order, each with its true fate.
+spec fn Letter.are_meant(self, shown: [MeantWord], words: [Text]) -> Bool {
+  shown.size == words.size
+    and every place, meant in shown { meant.word == words[place] and @is_fate(meant.fate, place) }
+}
+
+spec fn Letter.is_fate(self, fate: Fate, place: Int) -> Bool {
+  opaque
+  match fate {
+    :heard(whiff) => @has_whiff(whiff) and @is_hers(whiff.strongest.puff, place)
+    :drowned(whiff) => @has_whiff(whiff)
+      and not @was_heard(place)
+      and any touch in @hearing.touches { @is_hers(touch.puff, place) and whiff.drowns(touch) }
+    :missed => every touch in @hearing.touches { not @is_hers(touch.puff, place) }
+  }
+}
+
+spec fn Letter.has_whiff(self, whiff: Whiff) -> Bool {
+  any heard in @hearing.whiffs { identical(heard, whiff) }
+}
+
+spec fn Letter.was_heard(self, place: Int) -> Bool {
+  any whiff in @hearing.whiffs { @is_hers(whiff.strongest.puff, place) }
+}
+
+// Whether it's Luna's puff for this place, in any telling of the message.
+spec fn Letter.is_hers(self, puff: Puff, place: Int) -> Bool {
+  puff.is_from_luna() and @words().size > 0 and puff.id.number % @words().size == place
+}
+
 fn Letter.fate(self, place: Int) -> Fate {
-  for whiff in @transcript {
+  claim @is_fate(result, place)
+
+  for whiff in @transcript() {
     if @carries(whiff.strongest, place) { return :heard(whiff) }
   }
 
-  for touch in @touches {
+  for touch in @hearing.touches {
     if not @carries(touch, place) { continue }
-    if @transcript.first_where(it => it.covers(touch.tick)) is some(whiff) {
+    if @transcript().first_where(it => it.covers(touch.tick)) is some(whiff) {
       return :drowned(whiff)
     }
   }
@@ -83,6 +135,8 @@ fn Letter.fate(self, place: Int) -> Fate {
 
 // Whether this is the admirer's own puff for a place in the message.
 fn Letter.carries(self, touch: Touch, place: Int) -> Bool {
+  claim result == @is_hers(touch.puff, place)
+
   id = touch.puff.id
   id.speaker.role == :admirer and id.number % @message_size() == place
 }
@@ -92,6 +146,8 @@ fn Letter.question_line(self) -> Int { @message.size - 2 }
 
 // The fullest asking of the question that was heard, or the latest of several as full.
 pub fn Letter.received_question(self) -> List<Whiff> {
+  claim result.is_empty() or any line in @received_lines() { identical(line, result) }
+
   var fullest = List<Whiff>()
   for line in @received_lines() {
     is_question = @line_number(line[0]) % @message.size == @question_line()
@@ -102,7 +158,7 @@ pub fn Letter.received_question(self) -> List<Whiff> {
 }
 
 pub fn Letter.words_from(self, speaker: Speaker) -> Int {
-  @transcript.count(whiff => whiff.speaker() == speaker)
+  @transcript().count(whiff => whiff.speaker() == speaker)
 }
 
 // `caught` counts a word of the message once, however often it was heard.
@@ -112,9 +168,48 @@ pub fn Letter.score(self) -> Score {
   Score {
     caught: @meant_lines().sum(line => line.count(word => word.fate is :heard(_))),
     total: @message_size(),
-    strays: @transcript.count(whiff => whiff.speaker().role != :admirer),
+    strays: @transcript().count(whiff => whiff.speaker().role != :admirer),
   }
 }
 
 // It rounds down, so 100 takes the whole message and nothing else.
 pub fn Score.percent(self) -> Int { 100 * @caught / (@total + @strays) }
+
+// No puff of a word that "never touched you" came within reach at any tick.
+pub proof fn a_missed_word_never_touched(flight: Flight) {
+  spec letter = Letter(flight)
+  claim every place, meant in letter.meant_lines().flat_map(line => line) {
+    every tick, instant in flight.trail {
+      every puff in flight.garden.air_at(tick) {
+        if meant.fate is :missed and letter.is_hers(puff, place) {
+          not reaches_either(puff, instant.moth)
+        }
+      }
+    }
+  }
+}
+
+// A word that's marked as heard is the very word that's in the transcript.
+pub proof fn a_heard_word_is_the_one_meant(flight: Flight) {
+  spec letter = Letter(flight)
+  claim every meant in letter.meant_lines().flat_map(line => line) {
+    if meant.fate is :heard(whiff) { whiff.word() == meant.word }
+  }
+
+  prove every whiff in flight.hearing.whiffs {
+    flight.garden.gives(whiff.strongest.puff, whiff.strongest.tick)
+  }
+
+  prove every whiff in flight.hearing.whiffs {
+    if whiff.strongest.puff.is_from_luna() { flight.garden.admirer.says(whiff.strongest.puff) }
+  }
+
+  prove flight.garden.admirer.words == letter.words()
+  prove every place, meant in letter.meant_lines().flat_map(line => line) {
+    if meant.fate is :heard(whiff) {
+      letter.has_whiff(whiff)
+        and letter.is_hers(whiff.strongest.puff, place)
+        and meant.word == letter.words()[place]
+    }
+  }
+}

@@ -1,5 +1,5 @@
-import ./hearing { Hearing }
-import ./puff { Puff, PuffId }
+import ./flying { Outing }
+import ./puff { PuffId }
 
 // Its words have the places 0 1, 2 3 4 and 5.
 const message: List<List<Text>> = [["Hello", "you."], ["Will", "you", "dance?"], ["Luna."]]
@@ -12,7 +12,7 @@ fn said(speaker: Speaker, number: Int, word: Str, tick: Int, strength: Int = 100
 fn letter_of(touches: [Touch]) -> Letter {
   var hearing = Hearing()
   for touch in touches { hearing.feel(touch) }
-  Letter { message, transcript: hearing.whiffs, touches: hearing.touches }
+  Letter { message, hearing }
 }
 
 fn text_of(line: [Whiff]) -> Text { line.map(whiff => Text(whiff.word())).join(" ") }
@@ -75,4 +75,55 @@ test "with nothing heard, there are no lines, no question and no score" {
 test "a line whose end was missed trails off" {
   letter = letter_of([said(:luna, 0, "Hello", 0), said(:luna, 4, "dance?", 40)])
   expect letter.received_lines().map(line_text) == ["Hello…", "dance?"]
+}
+
+test "a word that's drowned out once and heard once counts as heard, in either order" {
+  (drowned, heard) = each((0, 6), (6, 0))
+  touches = [
+    said(:luna, drowned, "Hello", 10 * drowned),
+    said(:rose, drowned, "Prune", 10 * drowned + 1, strength: 200),
+    said(:luna, heard, "Hello", 10 * heard),
+  ]
+  expect marked(letter_of(touches.sorted_by(it => it.tick)).meant_lines()[0][0]) == "Hello"
+}
+
+test "Luna can drown out a word of her own, which isn't a stray" {
+  letter = letter_of([said(:luna, 0, "Hello", 0), said(:luna, 1, "you.", 14, strength: 101)])
+  expect letter.meant_lines()[0].map(marked) == ["(Hello under you.)", "you."]
+  expect letter.score() == Score { caught: 1, total: 6, strays: 0 }
+}
+
+test "of two askings of the question that are as full, the later is answered" {
+  letter = letter_of([said(:luna, 2, "Will", 0), said(:gerald, 8, "Shall", 40)])
+  expect text_of(letter.received_question()) == "Shall"
+}
+
+// This works from the script's text and from every touch in the trail, which Letter doesn't read.
+test "any flight's letter agrees with what touched the moth" (outing: Outing) {
+  flight = outing.flown()
+  text = outing.night.script().message.text
+  var fates = List<Text>.filled(text.words().list().size, "missed")
+  for touch in flight.trail.flat_map(instant => instant.touches) {
+    if touch.puff.id.speaker == :luna { fates[touch.puff.id.number % fates.size] = "drowned" }
+  }
+
+  var strays = 0
+  for whiff in flight.transcript() {
+    id = whiff.strongest.puff.id
+    if id.speaker == :luna { fates[id.number % fates.size] = "heard" } else { strays += 1 }
+  }
+
+  letter = Letter(flight)
+  meant = letter.meant_lines()
+  expect letter.received_lines().flat_map(line => line) == flight.transcript()
+  expect meant.map(line => line.map(it => it.word).join(" ")).join("\n") == text
+  expect meant.flat_map(line => line.map(it => name_of(it.fate))) == fates
+  expect letter.score()
+    == Score { caught: fates.count(it => it == "heard"), total: fates.size, strays }
+}
+
+table name_of(fate: Fate) -> Text {
+  :heard(_)   => "heard"
+  :drowned(_) => "drowned"
+  :missed     => "missed"
 }

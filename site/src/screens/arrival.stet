@@ -95,7 +95,7 @@ view CopyButton(letter: Letter) {
     }
   }
 
-  <button class="ghost copy" disabled={letter.transcript.is_empty()} on.click={copy_letter()}>
+  <button class="ghost copy" disabled={letter.transcript().is_empty()} on.click={copy_letter()}>
     <Icon name={icons.clipboard}/>"Copy"
   </button>
 }

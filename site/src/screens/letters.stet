@@ -10,7 +10,7 @@ pub view Received(letter: Letter, edit replay: Replay) {
       <h2 class="eyebrow">"What you heard"</h2>
       <small>"Pick a word to see it arrive"</small>
     </header>
-    if letter.transcript.is_empty() { <p class="muted">"Not a word. Only the wind."</p> }
+    if letter.transcript().is_empty() { <p class="muted">"Not a word. Only the wind."</p> }
     for i, line in letter.received_lines() key i {
       <p class="line">
         for place, whiff in line key whiff.start {
