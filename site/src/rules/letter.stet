@@ -162,18 +162,30 @@ pub fn Letter.words_from(self, speaker: Speaker) -> Int {
 }
 
 // `caught` counts a word of the message once, however often it was heard.
-pub data Score { caught: Int, total: Int, strays: Int }
+pub data Score { caught: Int, total: Int, strays: Int } where 0 <= caught <= total and strays >= 0
 
 pub fn Letter.score(self) -> Score {
+  claim result.total == @words().size
+  claim result.caught == range_list(0, result.total).count(place => @was_heard(place))
+  claim result.strays == @transcript().count(whiff => not whiff.strongest.puff.is_from_luna())
+
+  meant = @meant_lines().flat_map(line => line)
+  prove every place, word in meant { (word.fate is :heard(_)) == @was_heard(place) }
   Score {
-    caught: @meant_lines().sum(line => line.count(word => word.fate is :heard(_))),
+    caught: meant.count(word => word.fate is :heard(_)),
     total: @message_size(),
     strays: @transcript().count(whiff => whiff.speaker().role != :admirer),
   }
 }
 
 // It rounds down, so 100 takes the whole message and nothing else.
-pub fn Score.percent(self) -> Int { 100 * @caught / (@total + @strays) }
+pub fn Score.percent(self) -> Int {
+  claim result * (@total + @strays) <= 100 * @caught < (result + 1) * (@total + @strays)
+  claim 0 <= result <= 100
+  claim (result == 100) == (@caught == @total and @strays == 0)
+
+  100 * @caught / (@total + @strays)
+}
 
 // No puff of a word that "never touched you" came within reach at any tick.
 pub proof fn a_missed_word_never_touched(flight: Flight) {

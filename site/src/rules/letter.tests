@@ -60,6 +60,12 @@ test "a second telling starts new lines and fills gaps, but no word counts twice
   expect letter.score() == Score { caught: 3, total: 6, strays: 0 }
 }
 
+test "understanding rounds down, so one missed or stray word isn't perfect" {
+  expect Score { caught: 300, total: 300, strays: 0 }.percent() == 100
+  expect Score { caught: 299, total: 300, strays: 0 }.percent() == 99
+  expect Score { caught: 300, total: 300, strays: 1 }.percent() == 99
+}
+
 test "a late word from an earlier line stays where it was heard" {
   letter =
     letter_of([said(:luna, 2, "Will", 0), said(:rose, 1, "me.", 20), said(:luna, 3, "you", 40)])
