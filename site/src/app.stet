@@ -1,10 +1,14 @@
 import widgets/toasts
 
 import ./game
+import ./records
 import ./screens/arrival { Arrival }
 import ./screens/flying { Flying }
 import ./screens/title { Title }
 import ./sound
+
+// Nothing but an arrival can change a best.
+claim never uses Storage.set except [records.save_arrival, sound.toggle_muting]
 
 view Page() {
   <main

@@ -4,7 +4,6 @@ import ./records
 import ./rules/controls { Controls }
 import ./rules/flight { Ending, Flight }
 import ./rules/garden { Garden }
-import ./rules/letter { Letter }
 import ./rules/night { Night }
 import ./rules/point { Point }
 import ./sound
@@ -45,7 +44,7 @@ fn finish(ending: Ending) {
   @phase = :over
   if ending == :arrived {
     sound.play_arrival()
-    records.save_arrival(@flight.garden.night, Letter(@flight).score().percent())
+    records.save_arrival(@flight)
   }
 }
 

@@ -2,6 +2,7 @@
 import storage
 
 import ./rules/bests { Bests }
+import ./rules/flight { Flight }
 import ./rules/night { Night }
 
 live bests = storage.slot("records", Bests {})
@@ -11,4 +12,4 @@ pub fn best_on(night: Night) -> Int? { @bests.value.percents.get(night.name) }
 // The first night on which the player hasn't yet arrived.
 pub live next_night: Night? = Night.all.first_where(night => best_on(night) is none)
 
-pub fn save_arrival(night: Night, percent: Int) { @bests.change(it => it.add(night.name, percent)) }
+pub fn save_arrival(flight: Flight) { @bests.change(it => it.add_flight(flight)) }

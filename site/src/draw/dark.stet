@@ -2,6 +2,7 @@
 import browser
 
 import ../rules/flight { Flight, dawn_tick }
+import ../rules/plume { Plume }
 import ./brushes { draw_dust, draw_words }
 import ./foliage { Foliage }
 import ./pen { Color, placed }
@@ -16,6 +17,9 @@ const sunrise = Color { hue: 14, saturation: 70, lightness: 62 }
 const sunrise_ticks = 1200.0
 
 pub fn draw_dark(scene: Scene, flight: Flight, foliage: Foliage) {
+  // It never looks at the air, so the only scent that it can show is what has been felt.
+  claim never uses Plume.middle_at
+
   scene.draw_ground(foliage)
   draw_sunrise(scene)
   scene.in_garden(() => {

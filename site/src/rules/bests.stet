@@ -1,11 +1,33 @@
 // The most that the player has understood on each night.
 import json { Json }
 
+import ./flight { Flight }
+import ./letter { Letter }
+
 // A night is here, by its name, once the player has arrived on it.
 pub data Bests { percents: Map<Text, Int> = Map() }
 pub Bests is Json
 
-pub fn Bests.add(edit self, night: Str, percent: Int) {
+// Only an arrival counts, for its own night and with its own score.
+pub fn Bests.add_flight(edit self, flight: Flight) {
+  spec night = flight.garden.night.name
+  spec earned = Letter(flight).score().percent()
+  claim if flight.ending() == :arrived {
+    @percents.get(night) == max(earned, (old @percents).get(night) else earned)
+  } else {
+    identical(self, old self)
+  }
+
+  claim every other: Text {
+    other == night or @percents.get(other) == (old @percents).get(other)
+  }
+
+  if flight.ending() == :arrived {
+    @add(flight.garden.night.name, Letter(flight).score().percent())
+  }
+}
+
+fn Bests.add(edit self, night: Str, percent: Int) {
   claim @percents.get(night) is some(best) and best >= percent
   claim every other, before in old @percents { @percents.get(other) is some(now) and now >= before }
 
@@ -14,18 +36,4 @@ pub fn Bests.add(edit self, night: Str, percent: Int) {
   claim every other, now in @percents { other == night or (old @percents).get(other) == now }
 
   @percents[night] = max(@percents.get(night) else percent, percent)
-}
-
-test "a worse flight doesn't replace a better one" {
-  var bests = Bests {}
-  for percent in [40, 70, 55] { bests.add("poem", percent) }
-  expect bests.percents.get("poem") == 70
-}
-
-test "each night has its own best, even of nothing, and a night that wasn't flown has none" {
-  var bests = Bests {}
-  bests.add("poem", 70)
-  bests.add("hello", 0)
-  bests.add("plan", 90)
-  expect bests.percents.map((night, best) => "{night} {best}") == ["poem 70", "hello 0", "plan 90"]
 }
