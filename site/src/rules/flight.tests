@@ -118,6 +118,13 @@ test "the first word reaches a moth that hovers or surges" (night: Night, seed: 
   expect flight.hearing.has_felt(PuffId { speaker: :luna, number: 0 })
 }
 
+test "the first word reaches a hovering moth in gardens where a gust once carried it off" {
+  (night, seed) = each((Night.question, 2146121006), (Night.hello, 2694), (Night.poem, 220))
+  var flight = Flight(Garden(night, seed))
+  for _ in 0..120 { flight.step(Steering {}) }
+  expect heard_ids(flight).first() == PuffId { speaker: :luna, number: 0 }
+}
+
 test "dawn ends a flight after 90 seconds, and nothing happens after that" {
   var flight = flown_straight(:hello, 1, Steering {})
   expect flight.ending() == :dawn and flight.tick() == 5400

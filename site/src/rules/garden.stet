@@ -1,11 +1,13 @@
 // Lays out a night's garden, with the admirer at its upwind end.
 import random
 
+import ./moth { Moth }
 import ./night { Night, Part }
 import ./plume { Plume, front_line, wind_speed }
 import ./point { Point }
-import ./puff { Puff }
+import ./puff { Puff, has_luna_first, ticks_per_second }
 import ./scripts { small_talk }
+import ./touch { find_touches }
 
 pub const garden_size = Point(1600.0, 2440.0)
 
@@ -14,6 +16,10 @@ const start_line = 2370.0
 
 // The first word reaches the antennae at about this line.
 const greeting_line = 2290.0
+
+// Even if the moth hovers, the first word reaches it within this time.
+const greeting_ticks = 2 * ticks_per_second
+const winds_to_try = 20
 
 // About how far upwind a player gets in a tick.
 const usual_pace = 1.4
@@ -67,8 +73,27 @@ pub fn Garden.make_small_talk(edit self) {
   for edit plume in @meddlers { plume.words = small_talk(plume.speaker.role) }
 }
 
-// Slants the plume so that its first word comes straight to the moth.
+// In about one wind in eighty, a gust would carry the first word past a moth that hovers. The next
+// wind is taken in its place.
 fn admirer_plume(night: Night, home: Point, start: Point, seed: Int) -> Plume {
+  claim result.speaker == :luna and result.words == night.script().message.words()
+
+  for wind in seed..seed + winds_to_try {
+    plume = aimed_plume(night, home, start, wind)
+    if greets(plume, Moth { at: start }) { return plume }
+  }
+
+  panic("no wind brings the first word to the start")
+}
+
+fn greets(plume: Plume, moth: Moth) -> Bool {
+  any tick in 0..=greeting_ticks {
+    find_touches(plume.puffs_at(tick), moth, tick).any(touch => touch.puff.id.number == 0)
+  }
+}
+
+// Slants the plume so that its first word comes straight to a moth that surges.
+fn aimed_plume(night: Night, home: Point, start: Point, seed: Int) -> Plume {
   part = night.script().message
   straight = Plume {
     speaker: part.speaker,
@@ -135,14 +160,6 @@ pub fn Garden.air_at(self, tick: Int) -> List<Puff> {
 spec fn has_no_id_twice(air: [Puff]) -> Bool {
   every later in 0..air.size {
     every earlier in 0..later { air[earlier].id != air[later].id }
-  }
-}
-
-pub spec fn has_luna_first(air: [Puff]) -> Bool {
-  every later in 0..air.size {
-    every earlier in 0..later {
-      if air[later].is_from_luna() { air[earlier].is_from_luna() }
-    }
   }
 }
 

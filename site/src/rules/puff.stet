@@ -16,6 +16,14 @@ pub data Puff { id: PuffId, word: Text, age: Int, strength: Int, knots: List<Poi
 
 pub spec fn Puff.is_from_luna(self) -> Bool { @id.speaker == :luna }
 
+pub spec fn has_luna_first(air: [Puff]) -> Bool {
+  every later in 0..air.size {
+    every earlier in 0..later {
+      if air[later].is_from_luna() { air[earlier].is_from_luna() }
+    }
+  }
+}
+
 pub fn Puff.overlaps(self, center: Point, radius: F64) -> Bool {
   @knots.any(knot => knot.distance_to(center) <= @radius + radius)
 }

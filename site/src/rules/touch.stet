@@ -1,7 +1,6 @@
 // Finds which puffs are touching the moth's antennae.
-import ./garden { has_luna_first }
 import ./moth { Antenna, Moth, antenna_radius }
-import ./puff { Puff }
+import ./puff { Puff, has_luna_first }
 
 pub table Side | sign: F64 {
   left         | -1.0
