@@ -21,7 +21,7 @@ pub type Flight {
   pub readonly trail: List<Instant>,
   pub readonly hearing: Hearing,
 }
-  claim @trail.size > 0
+  claim 0 < @trail.size <= dawn_tick + 1
   // What lights the antennae at each tick is just what was touching them.
   claim every tick, instant in @trail {
     are_just_the_real_touches(instant.touches, @garden.air_at(tick), instant.moth, tick)
@@ -68,6 +68,10 @@ pub fn Flight.step(edit self, steering: Steering) {
   // The past is never rewritten, and nothing happens after the end.
   claim identical(@garden, old @garden) and identical(@trail[..old @trail.size], old @trail)
   claim if old @ending() is not none { identical(self, old self) }
+
+  claim if old @ending() is none {
+    identical(@trail[@tick()].moth, (old @trail[@tick()].moth).flown(steering, garden_size))
+  }
 
   // A word that has been shown is never changed, or taken back.
   claim (old @transcript()).size <= @transcript().size

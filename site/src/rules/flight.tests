@@ -125,6 +125,13 @@ test "the first word reaches a hovering moth in gardens where a gust once carrie
   expect heard_ids(flight).first() == PuffId { speaker: :luna, number: 0 }
 }
 
+test "the moth arrives within 70 of Luna, and no farther" {
+  (distance, ending) = each((70.0, some(Ending.arrived)), (70.5, none))
+  var garden = dead_heat(0.0)
+  garden.start = garden.admirer.home + each(Point(distance, 0.0), Point(0.0, -distance))
+  expect Flight(garden).ending() == ending
+}
+
 test "dawn ends a flight after 90 seconds, and nothing happens after that" {
   var flight = flown_straight(:hello, 1, Steering {})
   expect flight.ending() == :dawn and flight.tick() == 5400

@@ -17,6 +17,13 @@ test "the air has everyone's puffs, and no two share an id" (night: Night, seed:
   expect Set.of(air.map(puff => puff.id.speaker)).size == night.script().meddlers.size + 1
 }
 
+test "the air has all of every plume's puffs" (night: Night, seed: Int, tick: u16) {
+  garden = Garden(night, seed)
+  puffs = garden.plumes().flat_map(plume => plume.puffs_at(tick))
+  expect garden.air_at(tick).sorted_by(it => Int(it.id.speaker))
+    == puffs.sorted_by(it => Int(it.id.speaker))
+}
+
 test "everyone's puffs say their own part" (night: Night, seed: Int, tick: u16) {
   script = night.script()
   for puff in Garden(night, seed).air_at(tick) {

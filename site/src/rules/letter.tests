@@ -46,6 +46,7 @@ test "a meant word is heard, drowned or missed, and a rival's same word doesn't 
   expect muddled().score() == Score { caught: 2, total: 6, strays: 2 }
   expect muddled().score().percent() == 25
   expect muddled().words_from(:gerald) == 2 and muddled().words_from(:rose) == 0
+  expect muddled().words_from(:tiger) == 0
 }
 
 test "a second telling starts new lines and fills gaps, but no word counts twice" {
@@ -81,6 +82,7 @@ test "with nothing heard, there are no lines, no question and no score" {
 test "a line whose end was missed trails off" {
   letter = letter_of([said(:luna, 0, "Hello", 0), said(:luna, 4, "dance?", 40)])
   expect letter.received_lines().map(line_text) == ["Hello…", "dance?"]
+  expect line_text(letter_of([said(:tiger, 1, "aisle!", 0)]).transcript()) == "aisle!"
 }
 
 test "a word that's drowned out once and heard once counts as heard, in either order" {

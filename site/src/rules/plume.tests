@@ -26,6 +26,15 @@ test "a puff keeps its number as it drifts downwind, until it's gone" {
   expect calm.puffs_at(260)[0].id.number == 0 and calm.puffs_at(261)[0].id.number == 1
 }
 
+test "Luna's scent is the strongest and lasts the longest, and a rival's is the weakest" {
+  (speaker, strength, count) =
+    each((Speaker.luna, 972, 16), (Speaker.rose, 836, 10), (Speaker.gerald, 758, 10))
+  puffs = Plume { ..calm, speaker }.puffs_at(0)
+
+  // The newest is 10 ticks old, and so has 360 / 370 of 1000, 860 or 780.
+  expect puffs.last()?.strength == strength and puffs.size == count
+}
+
 test "an older puff is fainter and wider" (tick: u16) {
   puffs = calm.puffs_at(tick)
   for i in 1..puffs.size {

@@ -70,6 +70,19 @@ test "a moth that surges from the start hears the first words in order" {
   expect tab.texts(role(:log)) == ["Dearest stranger, I have"]
 }
 
+test "the words on the screen keep step with the flight, through a flower's interruption" {
+  set_time_limit(120s)
+  tab = open_garden()
+  tab.key_down("up")
+  var flight = Flight(Garden(:hello, 1))
+  for _ in 0..42 {
+    surge_on(edit flight)
+    expect tab.texts(css("[role=log] span")) == flight.transcript().map(it => Text(it.word()))
+  }
+
+  expect tab.has_text(role(:log), "This offer expires")
+}
+
 test "a moth that leaves the plume hears nothing, and is told to cast" {
   tab = open_garden()
   tab.key_down("d")
