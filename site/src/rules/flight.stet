@@ -34,6 +34,7 @@ pub type Flight {
   // that very tick.
   claim every touch in @hearing.touches { happened(touch, @garden, @trail) }
   claim every whiff in @hearing.whiffs { happened(whiff.strongest, @garden, @trail) }
+  // Luna wins a tie with a puff that touched at the same instant.
   claim @hearing.favors_luna()
 
 spec fn happened(touch: Touch, garden: Garden, trail: [Instant]) -> Bool {

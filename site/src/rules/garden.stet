@@ -144,9 +144,7 @@ pub fn Garden.air_at(self, tick: Int) -> List<Puff> {
 
   var air = @admirer.puffs_at(tick)
   for done, plume in @meddlers {
-    invariant every puff in air { @gives(puff, tick) }
-    invariant has_no_id_twice(air)
-    invariant has_luna_first(air)
+    // The plumes that are still to come have other speakers, and so other ids.
     invariant every puff in air {
       every later in done..@meddlers.size { puff.id.speaker != @meddlers[later].speaker }
     }

@@ -123,10 +123,7 @@ pub fn Hearing.feel_all(edit self, touching: [Touch], tick: ProofOnly<Int>) {
   claim if starts_with_luna(touching) and old @favors_luna() { @favors_luna() }
 
   for done, touch in touching {
-    invariant if starts_with_luna(touching) and old @favors_luna() { @favors_luna() }
     invariant @adds_only(touching[..done], old self) and @keeps_words(old self, tick)
-    invariant every earlier in @touches { earlier.tick <= tick }
-    invariant every i in 0..done { @had_felt(touching[i].puff.id, tick) }
 
     @feel(touch)
   }

@@ -75,7 +75,6 @@ pub fn Letter.meant_lines(self) -> List<List<MeantWord>> {
 
   var lines = List<List<MeantWord>>(), place = 0
   for done, line in @message {
-    invariant lines.size == done and every i, meant in lines { meant.size == @message[i].size }
     invariant place == @message[..done].flat_map(it => it).size
     invariant @are_meant(lines.flat_map(it => it), @message[..done].flat_map(it => it))
 
@@ -206,10 +205,6 @@ pub proof fn a_heard_word_is_the_one_meant(flight: Flight) {
   spec letter = Letter(flight)
   claim every meant in letter.meant_lines().flat_map(line => line) {
     if meant.fate is :heard(whiff) { whiff.word() == meant.word }
-  }
-
-  prove every whiff in flight.hearing.whiffs {
-    flight.garden.gives(whiff.strongest.puff, whiff.strongest.tick)
   }
 
   prove every whiff in flight.hearing.whiffs {

@@ -38,26 +38,13 @@ pub fn strength_at(fresh_strength: u16, age: u16) -> Int {
 // How scattered a puff is, in thousandths. Its width and its straying both grow with this.
 pub fn scatter_at(age: u16) -> Int { 1000 - 900_000 / (900 + Int(age)) }
 
-pub fn radius_at(age: u16) -> F64 { radius_for(scatter_at(age)) }
-
-fn radius_for(scatter: Int) -> F64 { 8.0 + 30.0 * (F64(scatter) / 1000.0) }
-
-proof fn scatter_widens(less: Int, more: Int) {
-  require 0 <= less < more <= 1000
-  claim radius_for(less) < radius_for(more)
-}
+pub fn radius_at(age: u16) -> F64 { 8.0 + 30.0 * (F64(scatter_at(age)) / 1000.0) }
 
 pub proof fn age_fades_and_scatters(fresh_strength: u16, younger: u16, older: u16) {
   require younger <= older
   claim strength_at(fresh_strength, older) <= strength_at(fresh_strength, younger)
   claim scatter_at(older) >= scatter_at(younger)
   claim radius_at(older) >= radius_at(younger)
-
-  prove 0 <= scatter_at(younger) <= scatter_at(older) <= 1000
-
-  if scatter_at(younger) < scatter_at(older) {
-    scatter_widens(scatter_at(younger), scatter_at(older))
-  }
 }
 
 // Rounding never hides a second's difference in age, during a strong puff's first half minute.
@@ -67,8 +54,6 @@ pub proof fn a_second_shows(fresh_strength: u16, younger: u16, older: u16) {
   claim radius_at(older) > radius_at(younger)
 
   prove 0 <= scatter_at(younger) < scatter_at(older) <= 1000
-
-  scatter_widens(scatter_at(younger), scatter_at(older))
 }
 
 expect [strength_at(900, 0), strength_at(900, 360), strength_at(900, 720)] == [900, 450, 300]
