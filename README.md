@@ -21,21 +21,39 @@ Afterward the page shows the real plumes, what you heard and what she meant. You
 
 ## The rules, and what's proved
 
-These are proved for every flight, however it's steered. The claims are in `hearing`, `touch` and `flight`, in site/src/rules.
+The claims are in site/src/rules, in the files named here. These are proved for every flight, however it's steered:
 
-- **Every word heard comes from a puff that touched an antenna.** That puff was in the garden's air, and within the antenna's reach, at the moment that's recorded for it. No puff comes within reach without being felt.
-- **The transcript keeps the order of the touches.** Breaking it into lines adds, drops and moves no word.
-- **No puff is read twice,** and one that was drowned out gets no second chance.
-- **When several scents arrive together, the strongest supplies the word.**
+- **Every word heard comes from a puff that touched an antenna.** That puff was in the garden's air, and within the antenna's reach, at the moment that's recorded for it, which is its first touch. No puff comes within reach without being felt. (`touch`, `flight`)
+- **The touches that light the antennae are just the real ones,** at every tick and on the right side. (`flight`)
+- **The transcript keeps the order of the touches.** A word joins it as soon as its whiff or the flight is over, and no sooner. It's never changed or taken back after that. (`hearing`, `flight`)
+- **No puff is read twice,** and one that was drowned out gets no second chance. A puff keeps its id and its word for as long as it lasts, and no other puff in the garden ever has that id. (`hearing`, `plume`, `garden`)
+- **When several scents arrive together, the strongest supplies the word.** A tie goes to the first to touch, or to Luna at the same instant. (`hearing`, `flight`)
+- **Older puffs are fainter and wider.** That holds for any two puffs of one plume, and no puff ever grows stronger or narrower. (`plume`)
+- **The letter on arrival has the flight's own transcript,** and breaking it into lines adds, drops and moves no word. Its message is the one that Luna's puffs carry. (`letter`, `garden`)
+- **Each word of her message has its true fate.** A heard word is in the transcript, from her own puff. One that's “drowned out” was never heard, and touched together with a puff at least as strong. One that “never touched you” never came within reach, in any telling. (`letter`)
+- **The score counts just what was heard,** as “Playing” says, and is 100% only for her whole message with no stray word. (`letter`)
+- **Adding a flight to the bests** keeps the higher of its score and that night's best. It changes no other night, and nothing at all unless the moth arrived. (`bests`)
 
-It's also proved that the formulas for a puff's strength and scatter never make an older puff stronger or less scattered, and that adding a result never lowers a best score.
+The compiler checks two more. The picture of a flight can't work out where any puff is, so the only scent that it can show has been felt (`draw/dark`). And only saving an arrival and the mute button write to storage (`app`).
+
+### Where the proofs stop
+
+They cover calls that return, so they assume that working out the air, the letter and the score doesn't panic or hang. They're about values, and not about what's drawn from them.
 
 These are only tested:
 
-- What those proofs build on: where the antennae are, how distance is measured, and how the wind carries, numbers and ages the puffs. The proofs assume that working out the air doesn't panic. Whole flights are also compared with a plain model.
-- That a word never changes once it's shown.
+- Where the antennae are, how distance is measured, how the moth answers its steering, and how near is an arrival.
+- Where the wind puts each puff. Tests follow the puffs of generated gardens by their places, to see that none jumps and that each strays farther as it ages.
+- That the garden's air leaves out none of its plumes' puffs, that the scripts are split into the right words, and that each flower and rival says its own part.
+- The numbers that the claims share with the code, such as a whiff's length, the time of dawn and each speaker's strength.
+- Where the received lines break, which of them is taken as the question, and each speaker's count of words.
 - That Luna can be found by the antennae alone, which a simple pilot does in eight gardens of each night.
-- The score, the controls and what the page shows, including that scent appears only at the antennae. Page tests read back the words, the figures and samples of the canvas's pixels.
+- That the page saves the flight that was just flown, and that two tabs keep each other's bests. A best that someone edits in the browser's storage is believed.
+- The controls and what the page shows, including that scent is painted only at the antennae. Page tests read back the words, the figures and samples of the canvas's pixels.
+
+Generated flights are also compared with plain models of the touches, the transcript and the letter.
+
+One rule is checked as each garden is laid out: Luna's first word has to reach a moth that hovers at the start, or another wind is chosen. That it also reaches one that surges is only tested.
 
 The words written on the map were checked only by eye. Of the sound, only some pitches and the mute button's setting are tested, and nobody has listened to it.
 
