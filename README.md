@@ -24,17 +24,17 @@ Afterward the page shows the real plumes, what you heard and what she meant. You
 The claims are in site/src/rules, in the files named here. These are proved for every flight, however it's steered:
 
 - **Every word heard comes from a puff that touched an antenna.** That puff was in the garden's air, and within the antenna's reach, at the moment that's recorded for it, which is its first touch. No puff comes within reach without being felt. (`touch`, `flight`)
-- **The touches that light the antennae are just the real ones,** at every tick and on the right side. (`flight`)
+- **The touches that light the antennae are just the real ones,** at every tick and for each antenna. (`flight`)
 - **The transcript keeps the order of the touches.** A word joins it as soon as its whiff or the flight is over, and no sooner. It's never changed or taken back after that. (`hearing`, `flight`)
 - **No puff is read twice,** and one that was drowned out gets no second chance. A puff keeps its id and its word for as long as it lasts, and no other puff in the garden ever has that id. (`hearing`, `plume`, `garden`)
 - **When several scents arrive together, the strongest supplies the word.** A tie goes to the first to touch, or to Luna at the same instant. (`hearing`, `flight`)
-- **Older puffs are fainter and wider.** That holds for any two puffs of one plume, and no puff ever grows stronger or narrower. (`plume`)
+- **Older puffs are fainter and wider.** That holds for any two that one plume has in the air, and no puff ever grows stronger or narrower. (`plume`)
 - **The letter on arrival has the flight's own transcript,** and breaking it into lines adds, drops and moves no word. Its message is the one that Luna's puffs carry. (`letter`, `garden`)
 - **Each word of her message has its true fate.** A heard word is in the transcript, from her own puff. One that's “drowned out” was never heard, and touched together with a puff at least as strong. One that “never touched you” never came within reach, in any telling. (`letter`)
 - **The score counts just what was heard,** as “Playing” says, and is 100% only for her whole message with no stray word. (`letter`)
 - **Adding a flight to the bests** keeps the higher of its score and that night's best. It changes no other night, and nothing at all unless the moth arrived. (`bests`)
 
-The compiler checks two more. The picture of a flight can't work out where any puff is, so the only scent that it can show has been felt (`draw/dark`). And only saving an arrival and the mute button write to storage (`app`).
+The compiler checks two more. The code that paints a flight in the dark never asks a plume where its puffs are, so the only scent that it can show has been felt (`draw/dark`). And only saving an arrival and the mute button write to storage (`app`).
 
 ### Where the proofs stop
 
