@@ -20,3 +20,11 @@ test "the hint fits the way that the moth is lost" {
   garden.start = garden.meddlers[0].middle_at(0, 30)
   expect hovering_in(garden) == :wrong_scent
 }
+
+test "a moth that drifts back inside one golden puff isn't told that it's lost" {
+  var flight = Flight(Garden(:hello, 1))
+  for _ in 0..420 { flight.step(Steering { surge: 1.0 }) }
+  for _ in 0..210 { flight.step(Steering { surge: -1.0 }) }
+  expect flight.trail[flight.tick()].touches.map(touch => touch.puff.id.speaker) == [:luna]
+  expect hint_for(flight) is none
+}
