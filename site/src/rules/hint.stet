@@ -1,6 +1,7 @@
 // Advice for a moth that has gone astray. It tells only what the moth itself has felt.
 import ./flight { Flight }
 import ./puff { ticks_per_second }
+import ./touch { reaches_either }
 
 const patience = 2 * ticks_per_second
 
@@ -14,6 +15,29 @@ pub table Hint | text: Str {
 }
 
 pub fn hint_for(flight: Flight) -> Hint? {
+  // Nobody is steered away while Luna's scent is on an antenna.
+  claim every puff in flight.garden.air_at(flight.tick()) {
+    if puff.is_from_luna() and reaches_either(puff, flight.trail[flight.tick()].moth) {
+      result is none
+    }
+  }
+
+  // There's a hint just when no gold has lit an antenna for a while, and it says whether anything
+  // else has.
+  spec lately = flight.trail[max(flight.trail.size - patience, 0)..]
+  claim (result is none)
+    == (flight.tick() < patience or any instant in lately {
+      any touch in instant.touches { touch.puff.is_from_luna() }
+    })
+
+  claim if result == :cast {
+    every instant in lately { instant.touches.is_empty() }
+  }
+
+  claim if result == :wrong_scent {
+    any instant in lately { not instant.touches.is_empty() }
+  }
+
   recent = flight.hearing.touches.filter(touch => flight.tick() - touch.tick < patience)
   if flight.tick() < patience or recent.any(touch => touch.puff.id.speaker.role == :admirer) {
     return none
