@@ -38,11 +38,9 @@ pub fn hint_for(flight: Flight) -> Hint? {
     any instant in lately { not instant.touches.is_empty() }
   }
 
-  recent = flight.hearing.touches.filter(touch => flight.tick() - touch.tick < patience)
-  if flight.tick() < patience or recent.any(touch => touch.puff.id.speaker.role == :admirer) {
-    return none
-  }
-
+  if flight.tick() < patience { return none }
+  recent = flight.trail[flight.trail.size - patience..].flat_map(instant => instant.touches)
+  if recent.any(touch => touch.puff.id.speaker.role == :admirer) { return none }
   if flight.trail[flight.tick()].moth.at.y < far_end { return :overshot }
   if recent.is_empty() { :cast } else { :wrong_scent }
 }
