@@ -174,3 +174,14 @@ test "a flower that's passed at a distance stays hidden in the dark" {
   while flight.trail[flight.tick()].moth.at.y > flower.y { surge_on(edit flight) }
   expect scent_shown(tab, flight, flower + Point(12.0, 0.0)) is none
 }
+
+test "a flight stays paused if Escape is held down" {
+  tab = open_garden()
+  tab.key_down("up")
+  wait(1500ms)
+  tab.key_down("escape")
+  for _ in 0..3 { tab.key_repeat("escape") }
+  tab.key_up("escape")
+  wait(3s)
+  expect tab.is_visible("Fly on") and timer(tab) == "Dawn in 89 s"
+}
