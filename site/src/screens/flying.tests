@@ -185,3 +185,30 @@ test "a flight stays paused if Escape is held down" {
   wait(3s)
   expect tab.is_visible("Fly on") and timer(tab) == "Dawn in 89 s"
 }
+
+// The keys that pause, resume or leave a flight. Each moves the focus from `focused` to something
+// that the same key would work again.
+table Press | is_paused: Bool | focused: Str     | key: Str {
+  escape    | false           | "Mute"           | "escape"
+  pause     | false           | "Pause"          | "enter"
+  unescape  | true            | "Fly on"         | "escape"
+  fly_on    | true            | "Fly on"         | "enter"
+  restart   | true            | "Start over"     | "enter"
+  leave     | true            | "Choose a night" | "enter"
+}
+
+test "a key that's held until it repeats counts as one press" {
+  set_time_limit(120s)
+  press = each(Press.all)
+  tab = open_garden()
+  if press.is_paused { tab.click("Pause") }
+  tab.focus(press.focused)
+  before = tab.screen()
+  tab.key_down(press.key)
+  after = tab.screen()
+  expect after != before
+  for _ in 0..3 {
+    tab.key_repeat(press.key)
+    expect tab.screen() == after
+  }
+}
