@@ -96,7 +96,12 @@ view Transcript() {
 }
 
 view Paused() {
-  <dialog.Dialog aria-label="Paused" on.close={game.resume()}>
+  <dialog.Dialog
+    aria-label="Paused"
+    on.close={game.resume()}
+    // The Escape that opened this may still be down, and its repeats mustn't close it.
+    on.keydown={if event.key == "Escape" and event.repeat { event.prevent_default() }}
+  >
     <div class="menu">
       <h2>"The wind holds its breath"</h2>
       <button class="primary" on.click={game.resume()}>"Fly on"</button>
