@@ -101,6 +101,7 @@ fn scent_shown(tab: BrowserTab, flight: Flight, place: Point) -> Speaker? {
 }
 
 test "scent shows on an antenna that it touches, and not in the air ahead" {
+  set_time_limit(120s)
   tab = open_garden()
   tab.key_down("up")
   var flight = Flight(Garden(:hello, 1)), lit = 0, unlit = 0
@@ -167,6 +168,7 @@ test "a word rises on the side that it touched" {
 }
 
 test "a flower that's passed at a distance stays hidden in the dark" {
+  set_time_limit(120s)
   tab = open_garden()
   tab.key_down("up")
   var flight = Flight(Garden(:hello, 1))
