@@ -92,3 +92,9 @@ test "an old puff is shown less boldly than a young one, but can still be read" 
   expect clarities == clarities.sorted()
   expect 0.7 < clarities[0] < 0.75 and clarities.last() == 1.0
 }
+
+test "close to Luna, a puff that's two seconds older is still shown less boldly" {
+  [.., older, _, younger] = calm.puffs_at(0) else panic("too few puffs")
+  expect (older.age, younger.age) == (142, 10)
+  expect older.clarity() < younger.clarity()
+}
