@@ -180,3 +180,14 @@ pub proof fn older_puffs_are_fainter_and_wider(plume: Plume, tick: Int) {
     a_second_shows(fresh_strength(plume.speaker.role), u16(younger.age), u16(older.age))
   }
 }
+
+// What the player sees of a puff in the dark is its clarity, so age has to show in that too.
+pub proof fn older_puffs_are_shown_less_boldly(plume: Plume, tick: Int) {
+  claim every younger in plume.puffs_at(tick) {
+    every older in plume.puffs_at(tick) {
+      if older.age > younger.age { 0.5 < older.clarity() < younger.clarity() <= 1.0 }
+    }
+  }
+
+  older_puffs_are_fainter_and_wider(plume, tick)
+}
