@@ -90,7 +90,9 @@ fn off_middle(plume: Plume, puff: Puff, knot: Int, tick: Int) -> F64 {
 test "an old puff is shown less boldly than a young one, but can still be read" {
   clarities = calm.puffs_at(260).map(puff => puff.clarity())
   expect clarities == clarities.sorted()
-  expect 0.7 < clarities[0] < 0.75 and clarities.last() == 1.0
+
+  // The youngest is 6 ticks old, and has a strength of 983.
+  expect 0.7 < clarities[0] < 0.75 and clarities.last() == 2783.0 / 2800.0
 }
 
 test "close to Luna, a puff that's two seconds older is still shown less boldly" {

@@ -29,7 +29,7 @@ pub fn Puff.overlaps(self, center: Point, radius: F64) -> Bool {
 }
 
 // How boldly to show it, up to 1. Even the faintest has to be legible.
-pub fn Puff.clarity(self) -> F64 { min(0.58 + F64(@strength) / 1600.0, 1.0) }
+pub fn Puff.clarity(self) -> F64 { F64(1800 + @strength) / 2800.0 }
 
 pub fn strength_at(fresh_strength: u16, age: u16) -> Int {
   Int(fresh_strength) * half_strength_age / (half_strength_age + Int(age))
