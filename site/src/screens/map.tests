@@ -94,3 +94,16 @@ test "the path has a bead of the speaker's color wherever a word was heard" {
     expect speaker_shown(tab, at) == whiff.speaker()
   }
 }
+
+// The map is at its smallest scale here. This fails by running out of time.
+test "the replay keeps going in a window that's been dragged almost shut" {
+  set_time_limit(120s)
+  tab = open_garden()
+  fly_route(tab)
+  tab.resize(2560, 110)
+  tab.set_frame_rate(20)
+  tab.click("Replay")
+  wait(5s)
+  tab.click("Stop")
+  expect tab.texts(css(".clock")) == ["5.0 s"]
+}
