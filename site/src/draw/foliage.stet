@@ -10,6 +10,10 @@ import ./pen { Color, Pen, placed }
 // There's one plant to each square of this size.
 const cell_size = 112.0
 
+// A plant can stray a little from its square, so the garden's squares run from -1 to these.
+const last_column = cell_of(garden_size.x) + 1
+const last_row = cell_of(garden_size.y) + 1
+
 // How far the hedge stands outside the part of the garden that the moth can reach.
 const hedge_gap = 105.0
 const hedge_spacing = 58.0
@@ -40,6 +44,9 @@ pub fn Foliage.draw(self, pen: Pen, from: Point, to: Point, time: F64) {
 fn cell_of(position: F64) -> Int { (position / cell_size).floor().to_int_clamped() }
 
 fn Foliage.draw_plant(self, pen: Pen, column: Int, row: Int, time: F64) {
+  // However far off the camera is, a frame visits only the garden's few hundred squares.
+  proved require -1 <= column <= last_column and -1 <= row <= last_row
+
   key = column * 1000 + row
   cell = Point(F64(column) + 0.4 * jitter(key, 1), F64(row) + 0.4 * jitter(key, 2))
   at = (cell + 0.5) * cell_size
