@@ -30,8 +30,10 @@ pub fn Foliage.new() -> Foliage {
 
 // Draws whatever grows between two corners.
 pub fn Foliage.draw(self, pen: Pen, from: Point, to: Point, time: F64) {
-  for row in cell_of(from.y) - 1..=cell_of(to.y) + 1 {
-    for column in cell_of(from.x) - 1..=cell_of(to.x) + 1 { @draw_plant(pen, column, row, time) }
+  for row in max(cell_of(from.y) - 1, -1)..=min(cell_of(to.y) + 1, last_row) {
+    for column in max(cell_of(from.x) - 1, -1)..=min(cell_of(to.x) + 1, last_column) {
+      @draw_plant(pen, column, row, time)
+    }
   }
 
   for i, at in hedge {
