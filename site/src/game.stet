@@ -18,6 +18,9 @@ pub var controls = Controls()
 // The time to draw, in ticks. The flight is kept up to one tick ahead of it.
 pub var time = 0.0
 
+// However the player takes off, the browser has been asked for sound by then.
+tested claim if @phase == :flying { sound.is_awake }
+
 // Each flight has a garden and a wind of its own.
 pub fn begin(night: Night) {
   @flight = Flight(Garden(night, Random.below(1_000_000)))

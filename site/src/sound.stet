@@ -8,6 +8,7 @@ import ./rules/melody { hertz, pitch_of }
 data Note { pitch: F64, volume: F64, pan: F64 = 0.0, delay: F64 = 0.0, is_buzzy: Bool = false }
 
 var audio: AudioContext? = none
+pub live is_awake = @audio is not none
 
 live muting = storage.slot("is_muted", false)
 pub live is_muted = @muting.value
