@@ -13,6 +13,7 @@ claim never uses Storage.set except [records.save_arrival, sound.toggle_muting]
 view Page() {
   <main
     class="dark"
+    on.pointerdown={sound.wake()}
     on.pointerup={sound.wake()}
     on.keydown={
       sound.wake()

@@ -15,7 +15,8 @@ pub live is_muted = @muting.value
 
 pub fn toggle_muting() { @muting.set(not @is_muted) }
 
-// A browser lets sound start only during a click or a key press, so each of those calls this.
+// A browser lets sound start only when a key or a mouse button is pressed, or a finger is lifted,
+// so each of those calls this.
 pub action wake() {
   restart if running
 
@@ -46,7 +47,9 @@ pub fn play_arrival() {
 
 fn play(note: Note) {
   context = @audio else return
-  if @is_muted { return }
+
+  // Until the browser allows sound its clock stands still, so notes would pile up and play at once.
+  if @is_muted or context.state != :running { return }
   start = context.current_time + note.delay
   end = start + if note.is_buzzy { 0.45 } else { 1.6 }
 
