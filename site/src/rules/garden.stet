@@ -142,12 +142,19 @@ pub fn Garden.air_at(self, tick: Int) -> List<Puff> {
   claim every puff in result { @gives(puff, tick) }
   claim has_no_id_twice(result) and has_luna_first(result)
 
+  // Nobody's puff is left out while it lasts.
+  claim @admirer.is_all_in(result, tick)
+    and every plume in @meddlers { plume.is_all_in(result, tick) }
+
   var air = @admirer.puffs_at(tick)
   for done, plume in @meddlers {
     // The plumes that are still to come have other speakers, and so other ids.
     invariant every puff in air {
       every later in done..@meddlers.size { puff.id.speaker != @meddlers[later].speaker }
     }
+
+    invariant @admirer.is_all_in(air, tick)
+      and every i in 0..done { @meddlers[i].is_all_in(air, tick) }
 
     air.append(plume.puffs_at(tick))
   }

@@ -90,6 +90,15 @@ pub spec fn Plume.gives(self, puff: Puff, tick: Int) -> Bool {
     and puff.radius == radius_at(u16(puff.age))
 }
 
+// Whether this air has every one of its puffs that lasts at this tick.
+pub spec fn Plume.is_all_in(self, air: [Puff], tick: Int) -> Bool {
+  every number: Size {
+    if @lasts(number, tick) {
+      any puff in air { puff.id.speaker == @speaker and puff.id.number == number }
+    }
+  }
+}
+
 // The puffs that are in the air, oldest first.
 pub fn Plume.puffs_at(self, tick: Int) -> List<Puff> {
   claim every puff in result { @gives(puff, tick) }
