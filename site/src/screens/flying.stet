@@ -9,9 +9,11 @@ import ../draw/foliage { Foliage }
 import ../draw/pen { animate }
 import ../draw/scene { Scene }
 import ../game
-import ../rules/flight { dawn_tick }
+import ../rules/flight { Flight, dawn_tick }
+import ../rules/garden { Garden }
 import ../rules/hearing { Whiff }
 import ../rules/hint { hint_for }
+import ../rules/plume { Plume }
 import ../rules/puff { ticks_per_second }
 import ../sound
 
@@ -32,6 +34,9 @@ fn play(canvas: HTMLCanvasElement) {
 }
 
 pub view Flying() {
+  // On this screen, even in a pause, the air is only looked at to lay a garden out or to fly in it.
+  claim never uses Plume.middle_at except [Garden.new, Flight.new, Flight.step]
+
   <section class="flying">
     <canvas
       role="img"
