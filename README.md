@@ -9,13 +9,24 @@ It's written in Stet, whose pages are experimental. It has been tried only in Ch
     stet prove
     stet release        # writes the site to site/dist
 
+## Questions for the owner
+
+The brief doesn't settle these. Each says what the page does today, and then what it could do.
+
+1. **Should a stronger scent that's already on an antenna drown out a newcomer?** Only puffs that first touch in the same whiff compete. So in a simple pilot's flights, about one word in 85 is heard while someone else's stronger puff, which has had its turn, is still touching. The weaker word could be lost too.
+2. **Should a link's wind last for more than one flight?** “Start over” and “Fly again” pick a new wind, while the address still names the old one, and a reload goes back to it. They could keep the wind, or change the address.
+3. **Should the letter outlast the arrival screen?** Only the best score is saved, so a reload or “Next night” loses the words, unless they were copied. The last letter could be kept.
+4. **Should picking a drowned word show that word's own touch?** It shows the touch of the word that won. About one time in five, her puff isn't on an antenna at that instant.
+5. **May dust drift away from the antennae?** The brief shows scent “only where it brushes” them. Each touch also leaves dust for a second, which trails behind the moth, or ahead of one that's dropping back.
+6. **Should an impossible best be ignored?** One that's edited in the browser's storage is believed, so “999% understood” is shown and can never be beaten.
+
 ## Playing
 
 Choose one of five nights. Hold **↑** to surge, **←** or **→** to cast, and **↓** to drop back. WASD works too, and so does dragging anywhere. **Escape** pauses.
 
-Follow the gold. When only one antenna glows, lean that way, and when neither does, cast from side to side. Luna starts again when she reaches her signature, and dawn comes after 90 seconds.
+Follow the gold. When only one antenna glows, lean that way, and when neither does, cast from side to side. A hint appears after two seconds with no gold. Luna starts again when she reaches her signature, and dawn comes after 90 seconds.
 
-Afterward the page shows the real plumes, what you heard and what she meant. You can replay the flight, or pick a word to see its puff touch your antenna. **Copy** gives you what you heard, with a link that lets a friend fly in the same wind.
+Afterward the page shows the real plumes, what you heard and what she meant. You can replay the flight, or pick a word to see the moment when it was heard or drowned out. **Copy** gives you what you heard, with a link that lets a friend fly in the same wind.
 
 “Understood” is the number of her words that you caught, out of all her words plus the stray ones. Your best arrival on each night is kept in the browser.
 
@@ -23,18 +34,19 @@ Afterward the page shows the real plumes, what you heard and what she meant. You
 
 The claims are in site/src/rules, in the files named here. These are proved for every flight, however it's steered:
 
-- **Every word heard comes from a puff that touched an antenna.** That puff was in the garden's air, and within the antenna's reach, at the moment that's recorded for it, which is its first touch. No puff comes within reach without being felt. (`touch`, `flight`)
+- **Every word heard comes from a puff that touched an antenna.** That puff was in the garden's air, and within the antenna's reach, at the moment that's recorded for it, which is its first touch. No puff is within reach at any tick without being felt, and the air leaves out nobody's puff while it lasts. (`touch`, `flight`, `garden`)
 - **The touches that light the antennae are just the real ones,** at every tick and for each antenna. (`flight`)
 - **The transcript keeps the order of the touches.** A word joins it as soon as its whiff or the flight is over, and no sooner. It's never changed or taken back after that. (`hearing`, `flight`)
 - **No puff is read twice,** and one that was drowned out gets no second chance. A puff keeps its id and its word for as long as it lasts, and no other puff in the garden ever has that id. (`hearing`, `plume`, `garden`)
 - **When several scents arrive together, the strongest supplies the word.** A tie goes to the first to touch, or to Luna at the same instant. (`hearing`, `flight`)
-- **Older puffs are fainter and wider.** That holds for any two that one plume has in the air, and no puff ever grows stronger or narrower. (`plume`)
+- **Older puffs are fainter and wider.** That holds for any two that one plume has in the air, and no puff ever grows stronger or narrower. The older one also has less *clarity*, which is how boldly its scent and its word are to be painted. (`plume`)
+- **No hint is given while Luna's scent is on an antenna,** or for two seconds afterward. “You've lost the thread” means that nothing at all has touched in that time, and “That isn't gold” that something else has. (`hint`)
 - **The letter on arrival has the flight's own transcript,** and breaking it into lines adds, drops and moves no word. Its message is the one that Luna's puffs carry. (`letter`, `garden`)
 - **Each word of her message has its true fate.** A heard word is in the transcript, from her own puff. One that's “drowned out” was never heard, and touched together with a puff at least as strong. One that “never touched you” never came within reach, in any telling. (`letter`)
 - **The score counts just what was heard,** as “Playing” says, and is 100% only for her whole message with no stray word. (`letter`)
 - **Adding a flight to the bests** keeps the higher of its score and that night's best. It changes no other night, and nothing at all unless the moth arrived. (`bests`)
 
-The compiler checks two more. The code that paints a flight in the dark never asks a plume where its puffs are, so the only scent that it can show has been felt (`draw/dark`). And only saving an arrival and the mute button write to storage (`app`).
+Three more are about the page. Nothing on the flying screen asks a plume where its puffs are, except to lay out a garden or to fly in it, so the only scent that it can show has been felt (`screens/flying`, `draw/dark`). Only saving an arrival and the mute button write to storage (`app`). And however far out the map is zoomed, it looks for plants only in the garden (`draw/foliage`).
 
 ### Where the proofs stop
 
@@ -44,25 +56,25 @@ These are only tested:
 
 - Where the antennae are, how distance is measured, how the moth answers its steering, and how near is an arrival.
 - Where the wind puts each puff. Tests follow the puffs of generated gardens by their places, to see that none jumps and that each strays farther as it ages.
-- That the garden's air leaves out none of its plumes' puffs, that the scripts are split into the right words, and that each flower and rival says its own part.
-- The numbers that the claims share with the code, such as a whiff's length, the time of dawn and each speaker's strength.
+- That the scripts are split into the right words, and that each flower and rival says its own part.
+- The numbers that the claims share with the code, such as a whiff's length, the wait for a hint, the time of dawn and each speaker's strength.
 - Where the received lines break, which of them is taken as the question, and each speaker's count of words.
 - That Luna can be found by the antennae alone, which a simple pilot does in eight gardens of each night.
-- That the page saves the flight that was just flown, and that two tabs keep each other's bests. A best that someone edits in the browser's storage is believed.
+- That the page saves the flight that was just flown, and that two tabs keep each other's bests.
 - The controls and what the page shows, including that scent is painted only at the antennae. Page tests read back the words, the figures and samples of the canvas's pixels.
 
 Generated flights are also compared with plain models of the touches, the transcript and the letter.
 
 One rule is checked as each garden is laid out: Luna's first word has to reach a moth that hovers at the start, or another wind is chosen. That it also reaches one that surges is only tested.
 
-The words written on the map were checked only by eye. Of the sound, only some pitches and the mute button's setting are tested, and nobody has listened to it.
+The words written on the map were checked only by eye. Of the sound, the tests cover only some pitches, the mute button's setting, and that it's been asked for by the time that the moth takes off. Nobody has listened to it. A browser allows no sound until a finger is lifted, so the first drag after opening a link is silent.
 
 ## Where the brief was open
 
 - “Together” means first touching either antenna within the same *whiff*, which is the quarter of a second that begins when a new puff touches. Strength is taken at each puff's first touch.
 - A tie goes to the puff that touched first, or to Luna if they touched at the same instant.
 - A puff that has already been felt still lights an antenna, but can't drown out a later one.
-- Each scent has its own color on the antennae, and leaves a little dust behind the moth. A speaker can be seen only from about a wingspan and a half away.
+- Each scent has its own color on the antennae, and leaves a little dust on the wind. A speaker can be seen only from about a wingspan and a half away.
 - A line whose ending was missed is shown with “…”.
 
 ## The code
