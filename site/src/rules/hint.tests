@@ -28,3 +28,10 @@ test "a moth that drifts back inside one golden puff isn't told that it's lost" 
   expect flight.trail[flight.tick()].touches.map(touch => touch.puff.id.speaker) == [:luna]
   expect hint_for(flight) is none
 }
+
+test "the hint comes two seconds after the last gold" {
+  var flight = Flight(Garden(:hello, 1))
+  for _ in 0..60 { flight.step(Steering {}) }
+  while hint_for(flight) is none and flight.tick() < 600 { flight.step(Steering { cast: 1.0 }) }
+  expect flight.trail.find_last_where(it => not it.touches.is_empty()) == flight.tick() - 120
+}
