@@ -13,12 +13,8 @@ It's written in Stet, whose pages are experimental. It has been tried only in Ch
 
 The brief doesn't settle these. Each says what the page does today, and then what it could do.
 
-1. **Should a stronger scent that's already on an antenna drown out a newcomer?** Only puffs that first touch in the same whiff compete. So in a simple pilot's flights, about one word in 85 is heard while someone else's stronger puff, which has had its turn, is still touching. The weaker word could be lost too.
-2. **Should a link's wind last for more than one flight?** “Start over” and “Fly again” pick a new wind, while the address still names the old one, and a reload goes back to it. They could keep the wind, or change the address.
-3. **Should the letter outlast the arrival screen?** Only the best score is saved, so a reload or “Next night” loses the words, unless they were copied. The last letter could be kept.
-4. **Should picking a drowned word show that word's own touch?** It shows the touch of the word that won. About one time in five, her puff isn't on an antenna at that instant.
-5. **May dust drift away from the antennae?** The brief shows scent “only where it brushes” them. Each touch also leaves dust for a second, which trails behind the moth, or ahead of one that's dropping back.
-6. **Should an impossible best be ignored?** One that's edited in the browser's storage is believed, so “999% understood” is shown and can never be beaten.
+1. **Should a link's wind last for more than one flight?** “Start over” and “Fly again” pick a new wind, while the address still names the old one, and a reload goes back to it. They could keep the wind, or change the address.
+2. **Should an impossible best be ignored?** One that's edited in the browser's storage is believed, so “999% understood” is shown and can never be beaten.
 
 ## Playing
 
@@ -73,9 +69,12 @@ The words written on the map were checked only by eye. Of the sound, the tests c
 
 - “Together” means first touching either antenna within the same *whiff*, which is the quarter of a second that begins when a new puff touches. Strength is taken at each puff's first touch.
 - A tie goes to the puff that touched first, or to Luna if they touched at the same instant.
-- A puff that has already been felt still lights an antenna, but can't drown out a later one.
-- Each scent has its own color on the antennae, and leaves a little dust on the wind. A speaker can be seen only from about a wingspan and a half away.
+- Only puffs that first touch in the same whiff have arrived together. One that has had its turn still lights an antenna, but drowns out nothing.
+- Picking a drowned word shows the touch of the word that won.
+- Each scent has its own color on the antennae, and leaves a little dust on the wind. The dust may drift from a touch, since it tells only of scent that was really felt.
+- A speaker can be seen only from about a wingspan and a half away.
 - A line whose ending was missed is shown with “…”.
+- Only the best score is saved. The letter is gone once you leave it or reload, unless you copied it.
 
 ## The code
 
