@@ -1,0 +1,90 @@
+import test_tabs { BrowserTab, css, open_tab, role, wait }
+
+import ./playing { fly_route, open_garden }
+
+with test_tabs
+
+const hello_link = "/?night=hello&garden=1"
+const route_figures: List<Text> = ["58%", "25 of 37", "6", "21 s"]
+
+// The page has the night's name, and hasn't begun to fly.
+fn expect_waiting(tab: BrowserTab, night: Night) {
+  wait(2s)
+  expect tab.texts(css("h1")) == ["Night {night.number()} {night.title}"]
+  expect tab.texts(role(:timer)) == ["Dawn in 90 s"] and tab.count(css("[role=log] span")) == 0
+}
+
+// The number of the garden in the address, which has to name this night.
+fn garden_in_address(tab: BrowserTab, night: Night) -> Int {
+  address = tab.address()
+  address.strip_prefix("/?night={night.name}&garden=")?.to_int()
+    else panic("{address} names no garden of {night.title}")
+}
+
+fn surge(tab: BrowserTab, time: Duration) {
+  tab.key_down("up")
+  wait(time)
+  tab.key_up("up")
+}
+
+test "Fly again has the same wind, so the same keys give the same letter" {
+  set_time_limit(120s)
+  tab = open_garden()
+  fly_route(tab)
+  expect tab.texts(css("dd")) == route_figures
+  tab.click("Fly again")
+  expect_waiting(tab, :hello)
+  fly_route(tab)
+  expect tab.texts(css("dd")) == route_figures
+  expect tab.texts(css(".answer em")) == ["“Will you share this beautiful forehead with…”"]
+  expect tab.address() == hello_link
+}
+
+test "Start over has the same wind, and the address is the link throughout" {
+  set_time_limit(120s)
+  tab = open_garden()
+  always(
+    () => tab.address() == hello_link,
+    () => {
+      surge(tab, 2s)
+      tab.click("Pause")
+      tab.click("Start over")
+      expect_waiting(tab, :hello)
+      fly_route(tab)
+    },
+  )
+  expect tab.texts(css("dd")) == route_figures
+}
+
+test "a reload stays on the next night, and on the title" {
+  set_time_limit(120s)
+  tab = open_garden()
+  fly_route(tab)
+  tab.click("Next night")
+  garden = garden_in_address(tab, :poem)
+  tab.reload()
+  expect_waiting(tab, :poem)
+  expect garden_in_address(tab, :poem) == garden
+
+  tab.click("Pause")
+  tab.click("Choose a night")
+  expect tab.address() == "/" and tab.is_focused(css(".next"))
+  tab.reload()
+  expect tab.texts(css(".note")) == ["58% understood", "Take wing →"]
+}
+
+test "a chosen night has the address that Copy gives, and adds no step to the history" {
+  set_time_limit(120s)
+  tab = open_tab("/?earlier")
+  tab.visit("/")
+  tab.set_frame_rate(4)
+  tab.click(css(".night", showing: "The Plan"))
+  garden = garden_in_address(tab, :plan)
+  surge(tab, 3s)
+  wait(88s)
+  tab.click("Copy")
+  expect garden_in_address(tab, :plan) == garden
+  expect (tab.copied() else "").ends_with(tab.address())
+  tab.back()
+  expect tab.address() == "/?earlier"
+}
