@@ -1,4 +1,6 @@
 // The flight that's under way, and what the player is doing to it.
+import router
+
 import ./link { linked_garden }
 import ./records
 import ./rules/controls { Controls }
@@ -20,6 +22,14 @@ pub var time = 0.0
 
 // However the player takes off, the browser has been asked for sound by then.
 tested claim if @phase == :flying { sound.is_awake }
+
+// A reload brings back what's on the screen: the title, or the garden of this flight.
+tested claim if @phase == :title {
+  linked_garden() is none
+} else {
+  router.query("night") == @flight.garden.night.name
+    and router.query("garden") == "{@flight.garden.seed}"
+}
 
 // Each flight has a garden and a wind of its own.
 pub fn begin(night: Night) {

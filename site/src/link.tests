@@ -1,6 +1,8 @@
 import test_tabs { BrowserTab, css, open_tab, role, wait }
 
 import ./playing { fly_route, open_garden }
+import ./rules/flight { Flight }
+import ./rules/moth { Steering }
 
 with test_tabs
 
@@ -87,4 +89,62 @@ test "a chosen night has the address that Copy gives, and adds no step to the hi
   expect (tab.copied() else "").ends_with(tab.address())
   tab.back()
   expect tab.address() == "/?earlier"
+}
+
+// The words of ten seconds' surge, worked out without the page.
+fn words_of_surge(garden: Garden) -> List<Text> {
+  var flight = Flight(garden)
+  for _ in 0..600 { flight.step(Steering { surge: 1.0 }) }
+  flight.transcript().map(whiff => Text(whiff.word()))
+}
+
+// The ways to leave a flight in the link's garden, and the screens that offer them.
+type Screen = pause | arrival | dawn
+
+table Way  | screen: Screen | button: Str      | night: Night | keeps_wind: Bool {
+  restart  | :pause         | "Start over"     | :hello       | true
+  choose   | :pause         | "Choose a night" | :plan        | false
+  again    | :arrival       | "Fly again"      | :hello       | true
+  onward   | :arrival       | "Next night"     | :poem        | false
+  rechoose | :arrival       | "All nights"     | :hello       | false
+  retry    | :dawn          | "Fly again"      | :hello       | true
+}
+
+fn reach(tab: BrowserTab, screen: Screen) {
+  match screen {
+    :pause => {
+      surge(tab, 2s)
+      tab.click("Pause")
+    }
+    :arrival => fly_route(tab)
+    :dawn => {
+      surge(tab, 1s)
+      wait(90s)
+    }
+  }
+}
+
+test "however a flight is begun, it has the words of the garden that the address names" {
+  set_time_limit(120s)
+  way = each(Way.all)
+  tab = open_garden()
+  reach(tab, way.screen)
+  tab.click(way.button)
+  if tab.is_visible(css(".title")) { tab.click(css(".night", showing: way.night.title)) }
+  garden = garden_in_address(tab, way.night)
+  expect (garden == 1) == way.keeps_wind
+
+  // It's flown as it's found, then after starting over, and then after a reload.
+  for attempt in 0..3 {
+    if attempt == 1 {
+      tab.click("Pause")
+      tab.click("Start over")
+    }
+
+    if attempt == 2 { tab.reload() }
+    expect_waiting(tab, way.night)
+    surge(tab, 10s)
+    expect tab.texts(css("[role=log] span")) == words_of_surge(Garden(way.night, garden))
+    expect garden_in_address(tab, way.night) == garden
+  }
 }
