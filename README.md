@@ -13,8 +13,7 @@ It's written in Stet, whose pages are experimental. It has been tried only in Ch
 
 The brief doesn't settle these. Each says what the page does today, and then what it could do.
 
-1. **Should a link's wind last for more than one flight?** “Start over” and “Fly again” pick a new wind, while the address still names the old one, and a reload goes back to it. They could keep the wind, or change the address.
-2. **Should an impossible best be ignored?** One that's edited in the browser's storage is believed, so “999% understood” is shown and can never be beaten.
+1. **Should an impossible best be ignored?** One that's edited in the browser's storage is believed, so “999% understood” is shown and can never be beaten.
 
 ## Playing
 
@@ -25,6 +24,10 @@ Follow the gold. When only one antenna glows, lean that way, and when neither do
 Afterward the page shows the real plumes, what you heard and what she meant. You can replay the flight, or pick a word to see the moment when it was heard or drowned out. **Copy** gives you what you heard, with a link that lets a friend fly in the same wind.
 
 “Understood” is the number of her words that you caught, out of all her words plus the stray ones. Your best arrival on each night is kept in the browser.
+
+**Start over** and **Fly again** begin the same night in the same garden, so the same steering gives the same words. **Next night**, and choosing a night on the title, draw a new garden.
+
+From the moment that a night is begun, through its pause and its ending, the address names that night and garden, just as Copy's link does. A reload there waits at the start of that garden. Going to the title takes them out of the address. None of this adds a step to the browser's history, and a link that names no real night or garden opens the title.
 
 ## The rules, and what's proved
 

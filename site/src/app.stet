@@ -1,3 +1,4 @@
+import router
 import widgets/toasts
 
 import ./game
@@ -9,6 +10,10 @@ import ./sound
 
 // Nothing but an arrival can change a best.
 claim never uses Storage.set except [records.save_arrival, sound.toggle_muting]
+
+// Back leaves the game, however many flights there have been.
+claim never uses router.push
+claim never uses router.step
 
 view Page() {
   <main

@@ -1,7 +1,7 @@
 // The flight that's under way, and what the player is doing to it.
 import router
 
-import ./link { linked_garden }
+import ./link { clear_address, linked_garden, put_in_address }
 import ./records
 import ./rules/controls { Controls }
 import ./rules/flight { Ending, Flight }
@@ -31,9 +31,19 @@ tested claim if @phase == :title {
     and router.query("garden") == "{@flight.garden.seed}"
 }
 
-// Each flight has a garden and a wind of its own.
-pub fn begin(night: Night) {
-  @flight = Flight(Garden(night, Random.below(1_000_000)))
+// It watches the address too, since Back can bring an old one to a page that stays open.
+task keep_address_true {
+  restart on @phase == :title, @flight.garden.night, @flight.garden.seed, router.url
+
+  if @phase == :title { clear_address() } else { put_in_address(@flight.garden) }
+}
+
+pub fn begin(night: Night) { begin_in(Garden(night, Random.below(1_000_000))) }
+
+pub fn try_again() { begin_in(@flight.garden) }
+
+fn begin_in(take garden: Garden) {
+  @flight = Flight(garden)
   @controls = Controls()
   @time = 0.0
   @phase = :ready

@@ -11,6 +11,15 @@ pub fn linked_garden() -> Garden? {
   Garden(night, try router.query("garden")?.to_int())
 }
 
+fn query_for(garden: Garden) -> Href { "?night={garden.night.name}&garden={garden.seed}" }
+
 pub fn link_to(garden: Garden) -> Text {
-  "{window.location.origin}{window.location.pathname}?night={garden.night.name}&garden={garden.seed}"
+  "{window.location.origin}{window.location.pathname}{query_for(garden)}"
+}
+
+pub fn put_in_address(garden: Garden) { router.replace(query_for(garden)) }
+
+// A damaged link is left as it is, for its owner to mend.
+pub fn clear_address() {
+  if linked_garden() is not none { router.replace("/") }
 }

@@ -148,3 +148,26 @@ test "however a flight is begun, it has the words of the garden that the address
     expect garden_in_address(tab, way.night) == garden
   }
 }
+
+test "going back to an older address of the same page doesn't leave it naming another flight" {
+  tab = open_garden()
+  tab.visit("{hello_link}#moon")
+  tab.click("Pause")
+  tab.click("Choose a night")
+  tab.click(css(".night", showing: "The Poem"))
+  garden = garden_in_address(tab, :poem)
+  tab.back()
+  expect_waiting(tab, :poem)
+  expect garden_in_address(tab, :poem) == garden
+}
+
+test "a link that's written another way becomes the one that Copy gives" {
+  (written, tidied) = each(
+    ("/?garden=007&from=ann&night=poem#moon", "/?night=poem&garden=7"),
+    ("/?night=poem&garden=-9223372036854775808", "/?night=poem&garden=-9223372036854775808"),
+  )
+  tab = open_tab(written)
+  tab.set_frame_rate(4)
+  expect_waiting(tab, :poem)
+  expect tab.address() == tidied
+}

@@ -48,7 +48,7 @@ pub view Arrival() {
         if next is some(following) {
           <button class="primary" on.click={game.begin(following)}>"Next night"</button>
         }
-        <button class.primary={next is none} on.click={game.begin(@night)}>"Fly again"</button>
+        <button class.primary={next is none} on.click={game.try_again()}>"Fly again"</button>
         <button class="ghost" on.click={game.leave()}>"All nights"</button>
         <CopyButton letter={@letter}/>
       </footer>
