@@ -25,7 +25,7 @@ Afterward the page shows the real plumes, what you heard and what she meant. You
 
 “Understood” is the number of her words that you caught, out of all her words plus the stray ones. Your best arrival on each night is kept in the browser.
 
-**Start over** and **Fly again** begin the same night in the same garden, so the same steering gives the same words. **Next night**, and choosing a night on the title, draw a new garden.
+**Start over** and **Fly again** begin the same night in the same garden, so the same steering gives the same words. **New wind**, beside each of them, begins the same night in a garden with a different number. **Next night**, and choosing a night on the title, draw a new garden.
 
 From the moment that a night is begun, through its pause and its ending, the address names that night and garden, just as Copy's link does. A reload there waits at the start of that garden. Going to the title takes them out of the address. None of this adds a step to the browser's history, and a link that names no real night or garden opens the title.
 

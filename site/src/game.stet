@@ -38,9 +38,13 @@ task keep_address_true {
   if @phase == :title { clear_address() } else { put_in_address(@flight.garden) }
 }
 
-pub fn begin(night: Night) { begin_in(Garden(night, Random.below(1_000_000))) }
+pub fn begin(night: Night) { begin_in(Garden(night, random_seed())) }
 
 pub fn try_again() { begin_in(@flight.garden) }
+
+pub fn change_wind() { begin_in(@flight.garden.in_new_wind(random_seed())) }
+
+fn random_seed() -> Int { Random.below(1_000_000) }
 
 fn begin_in(take garden: Garden) {
   @flight = Flight(garden)

@@ -103,11 +103,14 @@ type Screen = pause | arrival | dawn
 
 table Way  | screen: Screen | button: Str      | night: Night | keeps_wind: Bool {
   restart  | :pause         | "Start over"     | :hello       | true
+  shift    | :pause         | "New wind"       | :hello       | false
   choose   | :pause         | "Choose a night" | :plan        | false
   again    | :arrival       | "Fly again"      | :hello       | true
+  another  | :arrival       | "New wind"       | :hello       | false
   onward   | :arrival       | "Next night"     | :poem        | false
   rechoose | :arrival       | "All nights"     | :hello       | false
   retry    | :dawn          | "Fly again"      | :hello       | true
+  give_up  | :dawn          | "New wind"       | :hello       | false
 }
 
 fn reach(tab: BrowserTab, screen: Screen) {

@@ -39,3 +39,12 @@ pub fn route_flight() -> Flight {
 
   flight
 }
+
+// Each match is wholly inside a window of this size, with nothing spilling out of it.
+pub fn expect_in_view(tab: BrowserTab, target: Str, width: F64, height: F64) {
+  for box in tab.bounding_boxes(target) {
+    expect 0.0 <= box.x <= width - box.width and 0.0 <= box.y <= height - box.height
+  }
+
+  expect not tab.overflows_horizontally(target)
+}

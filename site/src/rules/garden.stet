@@ -66,6 +66,13 @@ pub fn Garden.new(night: Night, seed: Int) -> Garden {
   Garden { night, seed, message: script.message.lines(), admirer, meddlers, start }
 }
 
+// `seed` is drawn at random, and so may be this garden's own.
+pub fn Garden.in_new_wind(self, seed: Int) -> Garden {
+  claim result.night == @night and result.seed != @seed
+
+  Garden(@night, if seed == @seed { seed + 1 } else { seed })
+}
+
 // Gives everyone a line to say in place of their part.
 pub fn Garden.make_small_talk(edit self) {
   @message = [small_talk(:admirer)]

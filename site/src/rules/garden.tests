@@ -56,3 +56,8 @@ pub fn dead_heat(nearer: F64) -> Garden {
     start: Point(800.0, 2250.0),
   }
 }
+
+test "a new wind is the one that was drawn, unless that's the garden's own" {
+  (drawn, seed) = each((0, 0), (7, 8), (8, 8))
+  expect Garden(:plan, 7).in_new_wind(drawn) == Garden(:plan, seed)
+}

@@ -76,7 +76,7 @@ footer {
   margin-inline-start: auto;
 }
 
-@media (max-width: 52rem) {
+@media (max-width: 64rem) {
   footer {
     gap: 0.3rem;
   }
@@ -84,6 +84,17 @@ footer {
   footer button {
     padding-inline: 0.5rem;
     font-size: 0.85rem;
+  }
+}
+
+/* This leaves room for five buttons in one row. */
+@media (max-width: 27rem) {
+  footer {
+    padding-inline: 0.5rem;
+  }
+
+  footer button {
+    padding-inline: 0.35rem;
   }
 }
 

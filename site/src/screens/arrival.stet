@@ -49,6 +49,7 @@ pub view Arrival() {
           <button class="primary" on.click={game.begin(following)}>"Next night"</button>
         }
         <button class.primary={next is none} on.click={game.try_again()}>"Fly again"</button>
+        <button on.click={game.change_wind()}>"New wind"</button>
         <button class="ghost" on.click={game.leave()}>"All nights"</button>
         <CopyButton letter={@letter}/>
       </footer>

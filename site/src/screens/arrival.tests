@@ -1,6 +1,6 @@
 import test_tabs { css, role, wait }
 
-import ../playing { fly_route, open_garden, route_flight }
+import ../playing { expect_in_view, fly_route, open_garden, route_flight }
 
 with test_tabs
 
@@ -76,4 +76,15 @@ test "the last night ends in a wedding, and has no night after it" {
   fly_route(tab)
   expect tab.is_visible("The wedding is at moonrise. Gerald has invited himself.")
   expect not tab.is_visible("Next night")
+}
+
+test "a phone has all five buttons in view, with New wind beside Fly again" {
+  set_time_limit(120s)
+  tab = open_garden()
+  tab.resize(390, 700)
+  fly_route(tab)
+  buttons = css("footer button")
+  expect tab.texts(buttons) == ["Next night", "Fly again", "New wind", "All nights", "Copy"]
+  expect_in_view(tab, buttons, 390.0, 700.0)
+  expect tab.bounding_box("New wind").y == tab.bounding_box("Fly again").y
 }

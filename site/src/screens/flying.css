@@ -135,6 +135,12 @@ kbd {
   gap: 0.6rem;
 }
 
+.pair {
+  display: grid;
+  grid-template-columns: 1fr 1fr;
+  gap: inherit;
+}
+
 .menu h2 {
   margin-bottom: 0.5rem;
   font: italic 1.4rem / 1.2 var(--font-heading);

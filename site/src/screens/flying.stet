@@ -110,7 +110,10 @@ view Paused() {
     <div class="menu">
       <h2>"The wind holds its breath"</h2>
       <button class="primary" on.click={game.resume()}>"Fly on"</button>
-      <button on.click={game.try_again()}>"Start over"</button>
+      <div class="pair">
+        <button on.click={game.try_again()}>"Start over"</button>
+        <button on.click={game.change_wind()}>"New wind"</button>
+      </div>
       <button on.click={game.leave()}>"Choose a night"</button>
     </div>
   </dialog.Dialog>

@@ -1,6 +1,6 @@
 import test_tabs { BrowserTab, css, role, wait }
 
-import ../playing { open_garden }
+import ../playing { expect_in_view, open_garden }
 import ../rules/flight { Flight }
 import ../rules/garden { Garden }
 import ../rules/moth { Antenna, Steering }
@@ -196,6 +196,7 @@ table Press | is_paused: Bool | focused: Str     | key: Str {
   unescape  | true            | "Fly on"         | "escape"
   fly_on    | true            | "Fly on"         | "enter"
   restart   | true            | "Start over"     | "enter"
+  new_wind  | true            | "New wind"       | "enter"
   leave     | true            | "Choose a night" | "enter"
 }
 
@@ -213,4 +214,15 @@ test "a key that's held until it repeats counts as one press" {
     tab.key_repeat(press.key)
     expect tab.screen() == after
   }
+}
+
+test "a phone has all of the pause's buttons in view, with New wind beside Start over" {
+  tab = open_garden()
+  tab.resize(390, 700)
+  tab.click("Pause")
+  wait(1s)
+  buttons = css(".menu button")
+  expect tab.texts(buttons) == ["Fly on", "Start over", "New wind", "Choose a night"]
+  expect_in_view(tab, buttons, 390.0, 700.0)
+  expect tab.bounding_box("New wind").y == tab.bounding_box("Start over").y
 }
