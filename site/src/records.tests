@@ -1,4 +1,4 @@
-import test_tabs { css, open_tab }
+import test_tabs { BrowserTab, css, open_tab, wait }
 
 import ./playing { fly_route, open_garden }
 
@@ -46,4 +46,54 @@ test "full storage doesn't spoil an arrival" with test_tabs {
   tab.set_storage_full(true)
   fly_route(tab)
   expect tab.is_visible("You found Luna")
+}
+
+// Opens the title, with these bests stored for the first three nights.
+fn open_with_bests(hello: Str, poem: Str, apology: Str) -> BrowserTab {
+  tab = open_tab("/")
+  tab.set_frame_rate(4)
+  tab.store(
+    :local,
+    "records",
+    "\{\"percents\":\{\"hello\":{hello},\"poem\":{poem},\"apology\":{apology}}}",
+  )
+  tab.reload()
+  tab
+}
+
+// What the title says beside each of those nights.
+fn notes(tab: BrowserTab) -> List<Text> {
+  List.filled_by(3, i => tab.texts(css("li:nth-child({i + 1}) .note")).join(" "))
+}
+
+fn arrive_and_return(tab: BrowserTab) {
+  tab.visit("/?night=hello&garden=1")
+  wait(1s)
+  fly_route(tab)
+  tab.click("All nights")
+}
+
+test "an impossible best counts as no arrival, and the next arrival replaces it" with test_tabs {
+  set_time_limit(120s)
+  tab = open_with_bests("999", "12", "-5")
+  expect notes(tab) == ["Take wing →", "12% understood", ""]
+  arrive_and_return(tab)
+  expect notes(tab) == ["58% understood", "12% understood", "Take wing →"]
+  tab.reload()
+  expect notes(tab) == ["58% understood", "12% understood", "Take wing →"]
+}
+
+test "bests of 100 and 0 are real, and one of 101 isn't" with test_tabs {
+  set_time_limit(120s)
+  tab = open_with_bests("100", "0", "101")
+  arrive_and_return(tab)
+  expect notes(tab) == ["100% understood", "0% understood", "Take wing →"]
+}
+
+test "a best that's too large for an Int costs the other nights nothing" with test_tabs {
+  set_time_limit(120s)
+  tab = open_with_bests("99999999999999999999", "12", "90")
+  expect notes(tab) == ["Take wing →", "12% understood", "90% understood"]
+  arrive_and_return(tab)
+  expect notes(tab) == ["58% understood", "12% understood", "90% understood"]
 }
