@@ -1,13 +1,13 @@
 // Keeps the player's best arrivals in the browser.
 import storage
 
-import ./rules/bests { Bests }
+import ./rules/bests { Bests, Percent }
 import ./rules/flight { Flight }
 import ./rules/night { Night }
 
 live bests = storage.slot("records", Bests {})
 
-pub fn best_on(night: Night) -> Int? { @bests.value.percents.get(night.name) }
+pub fn best_on(night: Night) -> Percent? { @bests.value.percents.get(night.name) }
 
 // The first night on which the player hasn't yet arrived.
 pub live next_night: Night? = Night.all.first_where(night => best_on(night) is none)

@@ -48,15 +48,19 @@ test "full storage doesn't spoil an arrival" with test_tabs {
   expect tab.is_visible("You found Luna")
 }
 
-// Opens the title, with these bests stored for the first three nights.
-fn open_with_bests(hello: Str, poem: Str, apology: Str) -> BrowserTab {
-  tab = open_tab("/")
-  tab.set_frame_rate(4)
+// Stores this JSON as the bests of the first three nights.
+fn store_bests(tab: BrowserTab, hello: Str, poem: Str, apology: Str) {
   tab.store(
     :local,
     "records",
     "\{\"percents\":\{\"hello\":{hello},\"poem\":{poem},\"apology\":{apology}}}",
   )
+}
+
+fn open_with_bests(hello: Str, poem: Str, apology: Str) -> BrowserTab {
+  tab = open_tab("/")
+  tab.set_frame_rate(4)
+  store_bests(tab, hello, poem, apology)
   tab.reload()
   tab
 }
@@ -96,4 +100,20 @@ test "a best that's too large for an Int costs the other nights nothing" with te
   expect notes(tab) == ["Take wing →", "12% understood", "90% understood"]
   arrive_and_return(tab)
   expect notes(tab) == ["58% understood", "12% understood", "90% understood"]
+}
+
+test "whatever is stored for one night, only a real best shows, and the others stay"
+    with test_tabs {
+  set_time_limit(120s)
+  tab = open_with_bests("0", "0", "0")
+  for number in -3..=103 {
+    store_bests(tab, "7", "{number}", "90")
+    shown = if 0 <= number <= 100 { "{number}% understood" } else { "Take wing →" }
+    expect notes(tab) == ["7% understood", shown, "90% understood"]
+  }
+
+  for other in ["100.5", "-0.5", "1e3", "1e999", "-99999999999999999999", "null", `"moth"`, "[5]"] {
+    store_bests(tab, "7", other, "90")
+    expect notes(tab) == ["7% understood", "Take wing →", "90% understood"]
+  }
 }

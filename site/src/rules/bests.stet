@@ -4,6 +4,8 @@ import json { Json }
 import ./flight { Flight }
 import ./letter { Letter }
 
+pub type Percent = Int where 0 <= it <= 100
+
 // A night is here, by its name, once the player has arrived on it.
 pub data Bests { percents: Map<Text, Int> = Map() }
 pub Bests is Json
