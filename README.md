@@ -9,12 +9,6 @@ It's written in Stet, whose pages are experimental. It has been tried only in Ch
     stet prove
     stet release        # writes the site to site/dist
 
-## Questions for the owner
-
-The brief doesn't settle these. Each says what the page does today, and then what it could do.
-
-1. **Should an impossible best be ignored?** One that's edited in the browser's storage is believed, so “999% understood” is shown and can never be beaten.
-
 ## Playing
 
 Choose one of five nights. Hold **↑** to surge, **←** or **→** to cast, and **↓** to drop back. WASD works too, and so does dragging anywhere. **Escape** pauses.
@@ -23,7 +17,7 @@ Follow the gold. When only one antenna glows, lean that way, and when neither do
 
 Afterward the page shows the real plumes, what you heard and what she meant. You can replay the flight, or pick a word to see the moment when it was heard or drowned out. **Copy** gives you what you heard, with a link that lets a friend fly in the same wind.
 
-“Understood” is the number of her words that you caught, out of all her words plus the stray ones. Your best arrival on each night is kept in the browser.
+“Understood” is the number of her words that you caught, out of all her words plus the stray ones. Your best arrival on each night is kept in the browser. A stored best that isn't a whole number from 0 to 100 counts as no arrival on that night. The other nights keep theirs, and the next arrival replaces it.
 
 **Start over** and **Fly again** begin the same night in the same garden, so the same steering gives the same words. **New wind**, beside each of them, begins the same night in a garden with a different number. **Next night**, and choosing a night on the title, draw a new garden.
 
@@ -43,7 +37,8 @@ The claims are in site/src/rules, in the files named here. These are proved for 
 - **The letter on arrival has the flight's own transcript,** and breaking it into lines adds, drops and moves no word. Its message is the one that Luna's puffs carry. (`letter`, `garden`)
 - **Each word of her message has its true fate.** A heard word is in the transcript, from her own puff. One that's “drowned out” was never heard, and touched together with a puff at least as strong. One that “never touched you” never came within reach, in any telling. (`letter`)
 - **The score counts just what was heard,** as “Playing” says, and is 100% only for her whole message with no stray word. (`letter`)
-- **Adding a flight to the bests** keeps the higher of its score and that night's best. It changes no other night, and nothing at all unless the moth arrived. (`bests`)
+- **A night's best is from 0 to 100.** It's the number that was read for that night if that's in the range, and otherwise there's none. (`bests`)
+- **Adding a flight to the bests** keeps the higher of its score and that night's best, so a real best is never lowered or lost. It changes no other night, and nothing at all unless the moth arrived. (`bests`)
 
 Three more are about the page. Nothing on the flying screen asks a plume where its puffs are, except to lay out a garden or to fly in it, so the only scent that it can show has been felt (`screens/flying`, `draw/dark`). Only saving an arrival and the mute button write to storage (`app`). And however far out the map is zoomed, it looks for plants only in the garden (`draw/foliage`).
 
@@ -59,7 +54,7 @@ These are only tested:
 - The numbers that the claims share with the code, such as a whiff's length, the wait for a hint, the time of dawn and each speaker's strength.
 - Where the received lines break, which of them is taken as the question, and each speaker's count of words.
 - That Luna can be found by the antennae alone, which a simple pilot does in eight gardens of each night.
-- That the page saves the flight that was just flown, and that two tabs keep each other's bests.
+- That the page saves the flight that was just flown, that two tabs keep each other's bests, and that reading them from storage loses no real one, whatever another night holds.
 - The controls and what the page shows, including that scent is painted only at the antennae. Page tests read back the words, the figures and samples of the canvas's pixels.
 
 Generated flights are also compared with plain models of the touches, the transcript and the letter.

@@ -21,3 +21,8 @@ test "a flight that dawn ends sets no best, whatever it heard" {
   bests.add_flight(flight)
   expect Letter(flight).score().percent() > 0 and bests.percents.is_empty()
 }
+
+test "whatever is saved reads back the same, and can be salvaged in full" (bests: Bests) {
+  text = json.encode(bests)
+  expect Bests.from_json(text) == bests and salvage(text) == bests
+}
