@@ -1,6 +1,10 @@
-import test_tabs { BrowserTab, css, wait }
+import test_tabs { BrowserTab, css, open_tab, wait }
 
+import ../draw/moths { wingbeat }
 import ../playing { fly_route, open_garden, route_flight }
+import ../rules/flight { Flight }
+import ../rules/garden { Garden }
+import ../rules/moth { Steering }
 import ../rules/point { Point }
 import ../rules/speaker { Speaker }
 
@@ -106,4 +110,76 @@ test "the replay keeps going in a window that's been dragged almost shut" {
   wait(5s)
   tab.click("Stop")
   expect tab.texts(css(".clock")) == ["5.0 s"]
+}
+
+// Surges for 12 seconds into the thick of the last night's plumes, and hovers there until dawn.
+fn hover_in_a_crowd() -> (BrowserTab, Flight) {
+  tab = open_tab("/?night=question&garden=7")
+  tab.set_frame_rate(4)
+  wait(1s)
+  tab.key_down("up")
+  wait(12s)
+  tab.key_up("up")
+  wait(82s)
+
+  var flight = Flight(Garden(:question, 7))
+  while flight.ending() is none {
+    flight.step(Steering { surge: if flight.tick() < 720 { 1.0 } else { 0.0 } })
+  }
+
+  (tab, flight)
+}
+
+fn map_size(tab: BrowserTab) -> Point {
+  box = tab.bounding_box(css("canvas"))
+  Point(box.width, box.height)
+}
+
+// Places well inside the right wings, when they're wide open.
+const wing_spots = [
+  (8.0, -4.0), (13.0, -6.0), (18.0, -7.0), (23.0, -8.0), (28.0, -8.0), (33.0, -8.0), (38.0, -6.0),
+  (12.0, 3.0), (17.0, 5.0), (33.0, 3.0), (32.0, 10.0), (10.0, 14.0), (24.0, 19.0), (12.0, 28.0),
+]
+
+// A word is outlined in the night's own color, which no part of a wing is anywhere near.
+fn expect_clear_moth(tab: BrowserTab, flight: Flight, tick: Int, camera: Camera) {
+  (moth, size) = (flight.trail[tick].moth, map_size(tab))
+  scale = max(0.62 / camera.zoom, 1.0).sqrt()
+  spread = 0.55 + 0.45 * wingbeat(F64(tick), 0.5)
+  for (x, y) in wing_spots {
+    for side in [-1.0, 1.0] {
+      spot = moth.at + Point(side * spread * x, y).rotated(moth.lean()) * scale
+      at = camera.to_screen(spot, size)
+      color = tab.color_at(css("canvas"), at.x, at.y)
+      expect max(color.r, max(color.g, color.b)) > 85
+    }
+  }
+}
+
+// Whether there's pale writing in the row of pixels that starts here.
+fn has_writing(tab: BrowserTab, from: Point) -> Bool {
+  any step in 0..20 {
+    color = tab.color_at(css("canvas"), from.x + F64(step), from.y)
+    min(color.r, min(color.g, color.b)) > 90
+  }
+}
+
+test "no word is written over a moth in a crowd, and the six speakers keep their names" {
+  set_time_limit(120s)
+  (tab, flight) = hover_in_a_crowd()
+  expect tab.texts(css("dd")) == ["17%", "8 of 37", "10", "90 s"]
+  size = map_size(tab)
+  camera = Camera.over_all(flight, size)
+  expect_clear_moth(tab, flight, flight.tick(), camera)
+
+  expect flight.garden.plumes().size == 6
+  for plume in flight.garden.plumes() {
+    at = camera.to_screen(plume.source_at(flight.tick()), size)
+    expect has_writing(tab, at + Point(if plume.slant > 0.0 { -45.0 } else { 25.0 }, 0.0))
+  }
+
+  // The nearest words that have room are still there: "have", "They" and "license".
+  for from in [Point(288.0, 352.0), Point(368.0, 388.0), Point(420.0, 277.0)] {
+    expect has_writing(tab, from)
+  }
 }
