@@ -1,7 +1,7 @@
 // Writes each speaker's name and each puff's word beside them, wherever there's room.
 import browser
 
-import ../rules/garden { Garden }
+import ../rules/flight { Flight }
 import ../rules/point { Point }
 import ../rules/puff { Puff }
 import ./pen { Color, Pen, serif }
@@ -13,16 +13,16 @@ const least_zoom_for_words = 0.21
 // `gap` is how far to the right of `at` it would like to be, or to the left if it's negative.
 data Label { text: Str, at: Point, gap: F64, color: Text }
 
-// The part of the canvas that a label has taken.
+// The part of the canvas that a label or a figure has taken.
 data Space { center: Point, size: Point }
 
-// `figure_radius` is how large the speakers are drawn, in pixels.
-pub fn draw_labels(scene: Scene, garden: Garden, tick: Int, air: [Puff], figure_radius: F64) {
-  (pen, zoom) = (scene.pen, scene.camera.zoom)
+// `figure_radius` is how large the speakers and the player's moth are drawn, in pixels.
+pub fn draw_labels(scene: Scene, flight: Flight, tick: Int, air: [Puff], figure_radius: F64) {
+  pen = scene.pen
   var taken = List<Space>()
 
   pen.font = "600 13px system-ui, sans-serif"
-  for plume in garden.plumes() {
+  for plume in flight.garden.plumes() {
     at = scene.to_screen(plume.source_at(tick))
     gap = if plume.slant > 0.0 { -figure_radius } else { figure_radius }
     color = Color.of(plume.speaker).lighter(12).css()
@@ -30,6 +30,16 @@ pub fn draw_labels(scene: Scene, garden: Garden, tick: Int, air: [Puff], figure_
     taken.push(Space { center: at, size: Point(1.5, 1.3) * figure_radius })
   }
 
+  // The square holds the whole moth, however it leans.
+  center = scene.to_screen(flight.moth_at(scene.time).at)
+  label_puffs(scene, air, Space { center, size: Point(2.0, 2.0) * figure_radius }, edit taken)
+}
+
+fn label_puffs(scene: Scene, air: [Puff], player: Space, edit taken: List<Space>) {
+  // No word is ever written on the player's moth.
+  claim before write_outlined(_, _, space, _) { not player.overlaps(space) }
+
+  (pen, zoom) = (scene.pen, scene.camera.zoom)
   if zoom < least_zoom_for_words { return }
   height = (11.0 + 8.0 * zoom).round()
   pen.font = "italic {height}px {serif}"
@@ -59,7 +69,7 @@ fn place(pen: Pen, label: Label, height: F64, edit taken: List<Space>) {
   for gap in [label.gap, -label.gap] {
     space = Space { center: label.at + Point(gap + gap.sign() * size.x / 2.0, 0.0), size }
     if taken.any(other => other.overlaps(space)) { continue }
-    write_outlined(pen, label.text, space.center, label.color)
+    write_outlined(pen, label.text, space, label.color)
     taken.push(space)
     return
   }
@@ -70,13 +80,13 @@ fn Space.overlaps(self, other: Space) -> Bool {
   apart.x.abs() < reach.x and apart.y.abs() < reach.y
 }
 
-fn write_outlined(pen: Pen, text: Str, center: Point, color: Str) {
+fn write_outlined(pen: Pen, text: Str, space: Space, color: Str) {
   pen.text_align = :center
   pen.text_baseline = :middle
   pen.line_join = :round
   pen.line_width = 3
   pen.stroke_style = night_sky
-  pen.stroke_text(text, center.x, center.y)
+  pen.stroke_text(text, space.center.x, space.center.y)
   pen.fill_style = color
-  pen.fill_text(text, center.x, center.y)
+  pen.fill_text(text, space.center.x, space.center.y)
 }

@@ -34,7 +34,7 @@ pub fn draw_lit(scene: Scene, flight: Flight) {
     scene.draw_player(flight, scale: figure_scale)
   })
 
-  draw_labels(scene, flight.garden, tick, air, 52.0 * figure_scale * zoom)
+  draw_labels(scene, flight, tick, air, 52.0 * figure_scale * zoom)
 }
 
 // The path is bright as far as `tick`, with a bead wherever a word was heard.

@@ -183,3 +183,31 @@ test "no word is written over a moth in a crowd, and the six speakers keep their
     expect has_writing(tab, from)
   }
 }
+
+test "no word is on the moth wherever the replay has it" {
+  set_time_limit(120s)
+  tab = open_garden()
+  tab.set_reduced_motion(true)
+  fly_route(tab)
+  (flight, size) = (route_flight(), map_size(tab))
+  for tick in 0..flight.tick() by 70 {
+    tab.type("Time in the flight", "{tick}")
+    wait(250ms)
+    expect_clear_moth(tab, flight, tick, Camera.over_all(flight, size))
+  }
+}
+
+test "no word is on the moth in the close-up of a word that's picked" {
+  set_time_limit(120s)
+  tab = open_garden()
+  tab.set_reduced_motion(true)
+  fly_route(tab)
+  (flight, size) = (route_flight(), map_size(tab))
+  for whiff in flight.transcript() {
+    if flight.transcript().count(other => other.word() == whiff.word()) > 1 { continue }
+    tab.click(css(".received .word", text: whiff.word()))
+    wait(250ms)
+    tick = whiff.strongest.tick
+    expect_clear_moth(tab, flight, tick, Camera.close_to(flight.trail[tick].moth.at, size))
+  }
+}
