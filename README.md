@@ -15,7 +15,7 @@ Choose one of five nights. Hold **↑** to surge, **←** or **→** to cast, an
 
 Follow the gold. When only one antenna glows, lean that way, and when neither does, cast from side to side. A hint appears after two seconds with no gold. Luna starts again when she reaches her signature, and dawn comes after 90 seconds.
 
-Afterward the page shows the real plumes, what you heard and what she meant. You can replay the flight, or pick a word to see the moment when it was heard or drowned out. **Copy** gives you what you heard, with a link that lets a friend fly in the same wind.
+Afterward the page shows the real plumes, what you heard and what she meant. You can replay the flight, or pick a word to see the moment when it was heard or drowned out. A puff's word keeps clear of your moth, wherever the replay has it, and is left out if neither side of its puff has room. A speaker's name doesn't move for the moth. **Copy** gives you what you heard, with a link that lets a friend fly in the same wind.
 
 “Understood” is the number of her words that you caught, out of all her words plus the stray ones. Your best arrival on each night is kept in the browser. A stored best that isn't a whole number from 0 to 100 counts as no arrival on that night. The other nights keep theirs, and the next arrival replaces it.
 
@@ -40,7 +40,7 @@ The claims are in site/src/rules, in the files named here. These are proved for 
 - **A night's best is from 0 to 100.** It's the number that was read for that night if that's in the range, and otherwise there's none. (`bests`)
 - **Adding a flight to the bests** keeps the higher of its score and that night's best, so a real best is never lowered or lost. It changes no other night, and nothing at all unless the moth arrived. (`bests`)
 
-Three more are about the page. Nothing on the flying screen asks a plume where its puffs are, except to lay out a garden or to fly in it, so the only scent that it can show has been felt (`screens/flying`, `draw/dark`). Only saving an arrival and the mute button write to storage (`app`). And however far out the map is zoomed, it looks for plants only in the garden (`draw/foliage`).
+Four more are about the page. Nothing on the flying screen asks a plume where its puffs are, except to lay out a garden or to fly in it, so the only scent that it can show has been felt (`screens/flying`, `draw/dark`). Only saving an arrival and the mute button write to storage (`app`). No puff's word is given a place that overlaps the square kept for the player's moth (`draw/labels`). And however far out the map is zoomed, it looks for plants only in the garden (`draw/foliage`).
 
 ### Where the proofs stop
 
@@ -55,13 +55,14 @@ These are only tested:
 - Where the received lines break, which of them is taken as the question, and each speaker's count of words.
 - That Luna can be found by the antennae alone, which a simple pilot does in eight gardens of each night.
 - That the page saves the flight that was just flown, that two tabs keep each other's bests, and that reading them from storage loses no real one, whatever another night holds.
+- That the moth is painted inside its square. Tests look for words on its wings through a replay and in close-ups, and for the six names on the last night's map.
 - The controls and what the page shows, including that scent is painted only at the antennae. Page tests read back the words, the figures and samples of the canvas's pixels.
 
 Generated flights are also compared with plain models of the touches, the transcript and the letter.
 
 One rule is checked as each garden is laid out: Luna's first word has to reach a moth that hovers at the start, or another wind is chosen. That it also reaches one that surges is only tested.
 
-The words written on the map were checked only by eye. Of the sound, the tests cover only some pitches, the mute button's setting, and that it's been asked for by the time that the moth takes off. Nobody has listened to it. A browser allows no sound until a finger is lifted, so the first drag after opening a link is silent.
+Otherwise, the words written on the map were checked only by eye. Of the sound, the tests cover only some pitches, the mute button's setting, and that it's been asked for by the time that the moth takes off. Nobody has listened to it. A browser allows no sound until a finger is lifted, so the first drag after opening a link is silent.
 
 ## Where the brief was open
 

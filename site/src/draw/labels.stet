@@ -30,7 +30,7 @@ pub fn draw_labels(scene: Scene, flight: Flight, tick: Int, air: [Puff], figure_
     taken.push(Space { center: at, size: Point(1.5, 1.3) * figure_radius })
   }
 
-  // The square holds the whole moth, however it leans.
+  // This square holds the whole moth, however it leans. Words give way to it, and names don't.
   center = scene.to_screen(flight.moth_at(scene.time).at)
   label_puffs(scene, air, Space { center, size: Point(2.0, 2.0) * figure_radius }, edit taken)
 }
@@ -41,6 +41,7 @@ fn label_puffs(scene: Scene, air: [Puff], player: Space, edit taken: List<Space>
 
   (pen, zoom) = (scene.pen, scene.camera.zoom)
   if zoom < least_zoom_for_words { return }
+  taken.push(player)
   height = (11.0 + 8.0 * zoom).round()
   pen.font = "italic {height}px {serif}"
   for puff in air {
