@@ -37,6 +37,7 @@ The claims are in site/src/rules, in the files named here. These are proved for 
 - **The letter on arrival has the flight's own transcript,** and breaking it into lines adds, drops and moves no word. Its message is the one that Luna's puffs carry. (`letter`, `garden`)
 - **Each word of her message has its true fate.** A heard word is in the transcript, from her own puff. One that's “drowned out” was never heard, and touched together with a puff at least as strong. One that “never touched you” never came within reach, in any telling. (`letter`)
 - **The score counts just what was heard,** as “Playing” says, and is 100% only for her whole message with no stray word. (`letter`)
+- **A new wind** keeps the night, and has a different number, whichever one is drawn. (`garden`)
 - **A night's best is from 0 to 100.** It's the number that was read for that night if that's in the range, and otherwise there's none. (`bests`)
 - **Adding a flight to the bests** keeps the higher of its score and that night's best, so a real best is never lowered or lost. It changes no other night, and nothing at all unless the moth arrived. (`bests`)
 
@@ -54,6 +55,8 @@ These are only tested:
 - The numbers that the claims share with the code, such as a whiff's length, the wait for a hint, the time of dawn and each speaker's strength.
 - Where the received lines break, which of them is taken as the question, and each speaker's count of words.
 - That Luna can be found by the antennae alone, which a simple pilot does in eight gardens of each night.
+- That the address names the flight, which is checked after each event in the page's tests. They also take each way into a flight, and compare its words with those of the garden in the address.
+- That Back leaves the game. The compiler checks only that the page never asks its router to add a step.
 - That the page saves the flight that was just flown, that two tabs keep each other's bests, and that reading them from storage loses no real one, whatever another night holds.
 - That the moth is painted inside its square. Tests look for words on its wings through a replay and in close-ups, and for the six names on the last night's map.
 - The controls and what the page shows, including that scent is painted only at the antennae. Page tests read back the words, the figures and samples of the canvas's pixels.
@@ -79,6 +82,6 @@ Otherwise, the words written on the map were checked only by eye. Of the sound, 
 
 - site/src/rules has the game, with no vars or views. The air is a function of the time alone, which is why any moment can be shown again. What everyone says is in `scripts.stet`.
 - site/src/draw paints the canvas. `dark.stet` is what the moth sees, and `lit.stet` is what's really there.
-- site/src/screens has the views, and `game.stet` has the flight that's under way.
+- site/src/screens has the views, and `game.stet` has the flight that's under way, and keeps the address in step with it.
 
 The page uses Stet's look, icons, dialog and toasts. It leaves out widgets/shortcuts, which hears presses and not held keys, and extra/zoomable, since the map redraws itself at each scale and moves to the word that you pick.
