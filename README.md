@@ -55,7 +55,7 @@ These are only tested:
 - The numbers that the claims share with the code, such as a whiff's length, the wait for a hint, the time of dawn and each speaker's strength.
 - Where the received lines break, which of them is taken as the question, and each speaker's count of words.
 - That Luna can be found by the antennae alone, which a simple pilot does in eight gardens of each night.
-- That the address names the flight, which is checked after each event in the page's tests. They also take each way into a flight, and compare its words with those of the garden in the address.
+- That the address names the flight, which is a claim that the page's tests check as they run. They also take each way into a flight, and compare its words with those of the garden in the address.
 - That Back leaves the game. The compiler checks only that the page never asks its router to add a step.
 - That the page saves the flight that was just flown, that two tabs keep each other's bests, and that reading them from storage loses no real one, whatever another night holds.
 - That the moth is painted inside its square. Tests look for words on its wings through a replay and in close-ups, and for the six names on the last night's map.
