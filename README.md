@@ -21,7 +21,27 @@ Afterward the page shows the real plumes, what you heard and what she meant. You
 
 **Start over** and **Fly again** begin the same night in the same garden, so the same steering gives the same words. **New wind**, beside each of them, begins the same night in a garden with a different number. **Next night**, and choosing a night on the title, draw a new garden.
 
-From the moment that a night is begun, through its pause and its ending, the address names that night and garden, just as Copy's link does. A reload there waits at the start of that garden. Going to the title takes them out of the address. None of this adds a step to the browser's history, and a link that names no real night or garden opens the title.
+From the moment that a night is begun, through its pause and its ending, the address names that night and garden, just as Copy's link does. A reload there waits at the start of that garden. Going to the title, or to “Our letters”, takes them out of the address. None of this adds a step to the browser's history, and a link that names no real night or garden opens the title.
+
+### Answering
+
+After an arrival, **Answer her** offers each word that you heard, in order and in its speaker's color. There's no answering after dawn, or with no word heard. Pick words in any order, each once at most. To take one back, press it again, or press it in your answer. There's time for one word for every 8 seconds left (90 less the “Flight” figure), rounded down, but always for one. **Send** needs a word, and is final. If you close without sending, your picks wait until you leave that ending. An arrival counts for a best whether or not you answer.
+
+A word belongs to the speaker whose puff supplied it, and whoever has the most words in your answer replies. A tie goes to Luna if she's in it, and otherwise to whichever of the tied comes first in the answer. Each speaker has a different reply on each night. After sending, **Copy** adds a last line with your answer.
+
+### Our letters
+
+Sending keeps that night's letter in the browser: its garden, all that you heard, your answer and the reply. It replaces that night's earlier letter, whatever the scores. **Our letters**, on the title and beside a reply, shows the five nights in order. It has the title's address, so a reload there opens the title. **Fly this wind** begins a letter's night in its garden.
+
+Once all five are answered, you marry whoever replied on the most nights. A tie goes to Luna if she's in it, and otherwise to whichever of the tied replied on the latest of the five nights, whatever order you answered them in.
+
+Two tabs keep each other's letters. A stored letter that's damaged, or that has a word which its speaker doesn't say that night, counts as not answered. It costs no other letter, and no best.
+
+These must always hold:
+
+- Every word of an answer, sent or kept, was heard on that very flight. None is used more often than it was heard, and there are never more than there was time for.
+- The reply and the wedding go to whoever these rules name.
+- Only sending changes a kept letter, and only that night's.
 
 ## The rules, and what's proved
 
@@ -76,7 +96,7 @@ Otherwise, the words written on the map were checked only by eye. Of the sound, 
 - Each scent has its own color on the antennae, and leaves a little dust on the wind. The dust may drift from a touch, since it tells only of scent that was really felt.
 - A speaker can be seen only from about a wingspan and a half away.
 - A line whose ending was missed is shown with “…”.
-- Only the best score is saved. The letter is gone once you leave it or reload, unless you copied it.
+- A flight that you don't answer leaves only its score. Its letter is gone once you leave it or reload, unless you copied it.
 
 ## The code
 
