@@ -53,6 +53,9 @@ pub fn Flight.new(garden: Garden) -> Flight {
 
 pub fn Flight.tick(self) -> Int { @trail.size - 1 }
 
+// How long it has lasted, in whole seconds.
+pub fn Flight.seconds(self) -> Int { @tick() / ticks_per_second }
+
 pub fn Flight.ending(self) -> Ending? {
   if @trail[@tick()].moth.at.distance_to(@garden.admirer.home) <= arrival_distance {
     return :arrived

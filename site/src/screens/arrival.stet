@@ -6,7 +6,6 @@ import ../draw/pen { prefers_stillness }
 import ../game
 import ../link { link_to }
 import ../rules/letter { Letter, line_text }
-import ../rules/puff { ticks_per_second }
 import ../rules/replay { Replay }
 import ./letters { Meant, Received, Voices }
 import ./map { GardenMap }
@@ -41,7 +40,7 @@ pub view Arrival() {
       </header>
       <Received letter={@letter} replay={edit @replay}/>
       <Meant letter={@letter} replay={edit @replay}/>
-      <Figures letter={@letter} ticks={game.flight.tick()}/>
+      <Figures letter={@letter} seconds={game.flight.seconds()}/>
       <Voices letter={@letter} script={@night.script()}/>
       <footer>
         next = if @has_arrived { @night.next() } else { none }
@@ -72,14 +71,14 @@ view Answer(letter: Letter, has_arrived: Bool) {
   if has_arrived { <p class="verdict">{verdict(letter.score().percent())}</p> }
 }
 
-view Figures(letter: Letter, ticks: Int) {
+view Figures(letter: Letter, seconds: Int) {
   score = letter.score()
 
   <dl class="figures">
     <div><dt>"Understood"</dt><dd>"{score.percent()}%"</dd></div>
     <div><dt>"Her words"</dt><dd>"{score.caught} of {score.total}"</dd></div>
     <div><dt>"Stray words"</dt><dd>"{score.strays}"</dd></div>
-    <div><dt>"Flight"</dt><dd>"{ticks / ticks_per_second} s"</dd></div>
+    <div><dt>"Flight"</dt><dd>"{seconds} s"</dd></div>
   </dl>
 }
 
