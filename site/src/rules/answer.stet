@@ -1,4 +1,5 @@
 // The player's answer, which is made of words that were heard on one flight.
+import ./favorite { favorite_of, is_favorite }
 import ./flight { Flight, dawn_tick }
 import ./hearing { Whiff }
 import ./letter { Letter }
@@ -108,6 +109,24 @@ pub fn Answer.send(edit self) -> Bool {
   if not @can_be_sent() { return false }
   @is_sent = true
   true
+}
+
+// Whoever thinks that it's meant for them, once it has been sent.
+pub fn Answer.replier(self) -> Speaker? {
+  claim (result is none) == not @is_sent
+  claim if result is some(speaker) { is_favorite(speaker, @words().map(word => word.speaker)) }
+
+  if not @is_sent { return none }
+  favorite_of(@words().map(word => word.speaker))
+}
+
+pub data Reply { speaker: Speaker, text: Text }
+
+pub fn Answer.reply(self) -> Reply? {
+  claim if result is some(reply) { @replier() == reply.speaker } else { not @is_sent }
+
+  part = @night.script().part_of(try @replier()) else panic("the replier has no part that night")
+  Reply { speaker: part.speaker, text: part.reply.replace("\n", " ") }
 }
 
 // However the picks are made, no word is used more often than it was heard.

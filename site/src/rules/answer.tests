@@ -62,3 +62,21 @@ test "picking, taking back and sending match a plain model" (moves: List<Move>) 
     expect answer.text() == said.join(" ") and answer.words_left() == 3 - said.size
   }
 }
+
+test "the reply is from whoever has the most words, then from Luna, then from the first" {
+  (text, speaker, opening) = each(
+    ("forehead with This offer", Speaker.gerald, "Say no more, pal."),
+    ("I offer forehead with This", Speaker.lavender, "Thank you for your order."),
+    ("forehead with you pass.", Speaker.luna, "You answered!"),
+    ("whenever", Speaker.lavender, "Thank you for your order."),
+  )
+  var answer = Answer(route_flight())
+  for word in text.split(' ') {
+    answer.pick(answer.heard().find_where(it => it.text == word) else panic("{word} wasn't heard"))
+  }
+
+  expect answer.reply() is none and answer.send()
+  expect answer.reply() is some(reply)
+    and reply.speaker == speaker
+    and reply.text.starts_with(opening)
+}

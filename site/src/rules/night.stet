@@ -15,8 +15,9 @@ pub fn Night.number(self) -> Int { Int(self) + 1 }
 
 pub fn Night.next(self) -> Night? { Night.all.get(Int(self) + 1) }
 
-// What one speaker says on a night, over and over.
-pub data Part { speaker: Speaker, text: Text }
+// What one speaker says on a night, over and over, and their reply to an answer that seems to be
+// meant for them.
+pub data Part { speaker: Speaker, text: Text, reply: Text }
 
 pub fn Part.lines(self) -> List<List<Text>> {
   @text.lines().map(line => line.split(' ').list().map(word => Text(word)))
@@ -33,6 +34,14 @@ fn are_other_voices(parts: [Part]) -> Bool {
     parts[later].speaker != :luna
       and every earlier in 0..later { parts[earlier].speaker != parts[later].speaker }
   }
+}
+
+pub fn Script.parts(self) -> List<Part> { [@message] + @meddlers }
+
+pub fn Script.part_of(self, speaker: Speaker) -> Part? {
+  claim if result is some(part) { part.speaker == speaker and @parts().has(part) }
+
+  @parts().first_where(part => part.speaker == speaker)
 }
 
 pub fn Night.script(self) -> Script {

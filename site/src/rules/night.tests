@@ -28,3 +28,8 @@ test "those who speak on the same night have colors that can be told apart" {
   hues = (script.meddlers + [script.message]).map(part => part.speaker.hue).sorted()
   for i in 1..hues.size { expect hues[i] - hues[i - 1] >= 35 }
 }
+
+test "every speaker has a different reply on each night" {
+  replies = Night.all.flat_map(night => night.script().parts()).map(part => part.reply)
+  expect Set.of(replies).size == 23 and replies.size == 23 and not replies.any(it => it.is_blank())
+}

@@ -2,7 +2,7 @@
 //
 // A night's parts have the same number of words in each line, and much the same grammar. So when a
 // word from one takes the place of a word from another, the line still reads as a sentence. Each
-// part ends with a question and then a signature.
+// part ends with a question and then a signature. Its reply has to suit any answer at all.
 import ./night { Part, Script }
 import ./speaker { Role }
 
@@ -24,6 +24,10 @@ pub const hello = Script {
       Will you share this beautiful night with me?
       Yours hopefully, Luna.
       """,
+    reply: """
+      You answered!
+      I have no idea what it means, and I shall treasure it all my life, which is until Thursday.
+      """,
   },
   meddlers: [
     Part {
@@ -36,6 +40,10 @@ pub const hello = Script {
         Could you collect your sticky parcel by Tuesday?
         Terms apply, Lavender.
         """,
+      reply: """
+        Thank you for your order.
+        Your feelings are important to us, and will be dispatched within ten working bees.
+        """,
     },
     Part {
       speaker: :gerald,
@@ -46,6 +54,10 @@ pub const hello = Script {
         I could eat your cardigan for breakfast.
         Shall we admire my enormous forehead with Mother?
         You’re welcome, Gerald.
+        """,
+      reply: """
+        Say no more, pal. Everyone falls for the forehead.
+        Mother is already measuring you for a cardigan.
         """,
     },
   ],
@@ -62,6 +74,10 @@ pub const poem = Script {
       May I read you my other nine poems?
       Yours breathlessly, Luna.
       """,
+    reply: """
+      O! It doesn’t even rhyme! How brave, how modern! I feel a tenth poem coming on.
+      Do sit down.
+      """,
   },
   meddlers: [
     Part {
@@ -74,6 +90,10 @@ pub const poem = Script {
         Can doctors prescribe you our extra strong laxatives?
         Shake well, Foxglove.
         """,
+      reply: """
+        Confused speech is a known side effect.
+        If your feelings last for more than four hours, lie down and consult a beetle.
+        """,
     },
     Part {
       speaker: :tiger,
@@ -85,6 +105,9 @@ pub const poem = Script {
         Can I show you my six massive legs?
         Stay hydrated, Tiger.
         """,
+      reply: """
+        Bro. Nobody has ever said that to my legs before. I’m not crying. It’s eye day.
+        """,
     },
     Part {
       speaker: :mortimer,
@@ -95,6 +118,10 @@ pub const poem = Script {
         After lunch all existence becomes pointless.
         Shall I dig us some matching little graves?
         Yours briefly, Mortimer.
+        """,
+      reply: """
+        How dreadful. I felt a flicker of joy, and shall have to cancel the funeral.
+        I had booked a cellist.
         """,
     },
   ],
@@ -111,6 +138,10 @@ pub const apology = Script {
       Can you ever forgive this poor dazzled fool?
       Yours sheepishly, Luna.
       """,
+    reply: """
+      Then I’m forgiven! I swear that I shall never look at another bulb. Is that one new?
+      No. Sorry. Go on.
+      """,
   },
   meddlers: [
     Part {
@@ -123,6 +154,10 @@ pub const apology = Script {
         Must you always upstage this rare prizewinning shrub?
         No autographs, Rose.
         """,
+      reply: """
+        Fan mail, how sweet.
+        Leave it by the manure with the rest, darling, and my people will stab you shortly.
+        """,
     },
     Part {
       speaker: :barnaby,
@@ -133,6 +168,10 @@ pub const apology = Script {
         Holes are a perfectly lawful accident.
         Will you kindly sign this brief prenuptial agreement?
         Without prejudice, Barnaby.
+        """,
+      reply: """
+        Your remarks constitute a binding offer of marriage, which I accept without admitting to the sweater.
+        My invoice follows.
         """,
     },
     Part {
@@ -145,6 +184,10 @@ pub const apology = Script {
         Did you really kiss that damp elderly woodlouse?
         Tell everyone, Honeysuckle.
         """,
+      reply: """
+        No! You never!
+        Your secret is safe with me, and with Brenda, and with at most six earwigs.
+        """,
     },
     Part {
       speaker: :primrose,
@@ -155,6 +198,10 @@ pub const apology = Script {
         Puddles are our main weekend outlook.
         Could you possibly bring a very large umbrella?
         Yours damply, Primrose.
+        """,
+      reply: """
+        A sudden warm front is moving in across my petals, with scattered blushing by dawn.
+        It won’t last. Bring boots.
         """,
     },
   ],
@@ -171,6 +218,10 @@ pub const plan = Script {
       Are you ready to run away with me?
       Yours secretly, Luna.
       """,
+    reply: """
+      I shall take that as the password.
+      I have packed one crumb, and left Father a decoy made of lint. Run!
+      """,
   },
   meddlers: [
     Part {
@@ -183,6 +234,10 @@ pub const plan = Script {
         Are you hoping to serve six with noodles?
         Season generously, Chive.
         """,
+      reply: """
+        Tender, a little cheesy and only half baked.
+        Rest for ten minutes, then meet me in the gravy.
+        """,
     },
     Part {
       speaker: :hawk,
@@ -193,6 +248,10 @@ pub const plan = Script {
         Your captain can barely see anything.
         Are you able to help out with landing?
         Good luck, Hawk.
+        """,
+      reply: """
+        Roger that, sweetheart. You’ve been upgraded to copilot.
+        Quick question: which of these is the brake?
         """,
     },
     Part {
@@ -205,6 +264,10 @@ pub const plan = Script {
         Are you willing to lie down with crystals?
         Exhale eventually, Jasmine.
         """,
+      reply: """
+        I receive your words, and I release them. Our auras are now one soup.
+        That will be forty dollars.
+        """,
     },
     Part {
       speaker: :gerald,
@@ -215,6 +278,10 @@ pub const plan = Script {
         My mother will obviously join us.
         Are you qualified to go bowling with Gerald?
         Dress nicely, Gerald.
+        """,
+      reply: """
+        Eloping? With Gerald? Naturally.
+        Mother has the window seat, so you’ll be carrying the bowling balls.
         """,
     },
   ],
@@ -231,6 +298,10 @@ pub const question = Script {
       Will you marry me under the moon?
       Yours forever, Luna.
       """,
+    reply: """
+      That’s a yes! I’m almost sure that’s a yes!
+      Four whole days, my darling, and three hundred names to choose.
+      """,
   },
   meddlers: [
     Part {
@@ -243,6 +314,10 @@ pub const question = Script {
         Will you rent something under the sink?
         No pets, Wisteria.
         """,
+      reply: """
+        Offer accepted! It’s a cozy, south-facing commitment with original damp.
+        The deposit is both of your wings.
+        """,
     },
     Part {
       speaker: :gerald,
@@ -253,6 +328,10 @@ pub const question = Script {
         Picture my twelve identical Geralds.
         Will you carry Mother up the stairs?
         Still single, Gerald.
+        """,
+      reply: """
+        At last, a tenth trophy.
+        I had prepared a speech about you, but it ran long, so I kept the part about me.
         """,
     },
     Part {
@@ -265,6 +344,10 @@ pub const question = Script {
         Will you bury someone behind the greenhouse?
         Yours fatally, Nightshade.
         """,
+      reply: """
+        Curses! Affection, my one weakness! Henchmen, stand down.
+        Come to brunch, my pet, and don’t touch the jam.
+        """,
     },
     Part {
       speaker: :hawk,
@@ -276,6 +359,10 @@ pub const question = Script {
         Can anyone point me toward the ground?
         Brace yourselves, Hawk.
         """,
+      reply: """
+        Cabin crew, prepare for romance. I have never felt so light, so free, so… ah.
+        That’s because we’re falling.
+        """,
     },
     Part {
       speaker: :lavender,
@@ -286,6 +373,10 @@ pub const question = Script {
         Consider our six easy installments.
         Would you rate us in a survey?
         Pay promptly, Lavender.
+        """,
+      reply: """
+        We are pleased to accept your hand in part payment.
+        Your vows may be recorded for training purposes.
         """,
     },
   ],

@@ -75,7 +75,7 @@ pub view Voices(letter: Letter, script: Script) {
   <section>
     <h2 class="eyebrow">"Who was talking"</h2>
     <ul class="voices">
-      for part in [script.message] + script.meddlers key part.speaker {
+      for part in script.parts() key part.speaker {
         speaker = part.speaker
         <li>
           <span>
