@@ -1,5 +1,5 @@
 // Helpers for the page's tests.
-import test_tabs { BrowserTab, open_tab, wait }
+import test_tabs { BrowserTab, css, open_tab, wait }
 
 import ./rules/flight { Flight }
 import ./rules/garden { Garden }
@@ -47,4 +47,30 @@ pub fn expect_in_view(tab: BrowserTab, target: Str, width: F64, height: F64) {
   }
 
   expect not tab.overflows_horizontally(target)
+}
+
+// Picks each of these words, taking the first that's still on offer.
+pub fn pick(tab: BrowserTab, words: Str) {
+  for word in words.split(' ') { tab.click(offered(tab, word)) }
+}
+
+pub fn offered(tab: BrowserTab, word: Str) -> Text {
+  for place, text in tab.texts(css(".offered button")) {
+    target = css(".offered button:nth-child({place + 1})")
+    if text == word and tab.attribute(target, "aria-pressed") == "false" { return target }
+  }
+
+  panic("{word} isn't on offer")
+}
+
+pub fn send_answer(tab: BrowserTab, words: Str) {
+  tab.click("Answer her")
+  pick(tab, words)
+  tab.click("Send")
+}
+
+pub fn hold(tab: BrowserTab, key: Str, time: Duration) {
+  tab.key_down(key)
+  wait(time)
+  tab.key_up(key)
 }

@@ -5,8 +5,10 @@ import widgets/toasts
 import ../draw/pen { prefers_stillness }
 import ../game
 import ../link { link_to }
+import ../rules/answer { Answer }
 import ../rules/letter { Letter, line_text }
 import ../rules/replay { Replay }
+import ./answering { Answering }
 import ./letters { Meant, Received, Voices }
 import ./map { GardenMap }
 
@@ -21,6 +23,7 @@ table verdict(percent: Int) -> Str {
 
 pub view Arrival() {
   var replay = Replay(game.flight.tick(), not prefers_stillness())
+  var answer = Answer(game.flight)
   live letter = Letter(game.flight)
   live night = game.flight.garden.night
   live has_arrived = game.flight.ending() == :arrived
@@ -33,10 +36,11 @@ pub view Arrival() {
         <h1 tabindex="-1" autofocus>
           if @has_arrived { "You found Luna" } else { "Dawn came first" }
         </h1>
-        <Answer letter={@letter} has_arrived={@has_arrived}/>
+        <Question letter={@letter} has_arrived={@has_arrived}/>
         if @has_arrived and @night.next() is none {
           <p class="answer">"The wedding is at moonrise. Gerald has invited himself."</p>
         }
+        <Answering answer={edit @answer}/>
       </header>
       <Received letter={@letter} replay={edit @replay}/>
       <Meant letter={@letter} replay={edit @replay}/>
@@ -50,22 +54,22 @@ pub view Arrival() {
         <button class.primary={next is none} on.click={game.try_again()}>"Fly again"</button>
         <button on.click={game.change_wind()}>"New wind"</button>
         <button class="ghost" on.click={game.leave()}>"All nights"</button>
-        <CopyButton letter={@letter}/>
+        <CopyButton letter={@letter} answer={@answer}/>
       </footer>
     </article>
   </section>
 }
 
-view Answer(letter: Letter, has_arrived: Bool) {
+view Question(letter: Letter, has_arrived: Bool) {
   question = letter.received_question()
 
   <p class="answer">
     if not has_arrived {
       "Luna has folded her wings for the day, with no answer. She’ll ask again tonight."
     } else if question.is_empty() {
-      "You never caught her question. You said yes anyway."
+      "You never caught her question."
     } else {
-      "You thought she asked " <em>"“{line_text(question)}”"</em> " You said yes."
+      "You thought she asked " <em>"“{line_text(question)}”"</em>
     }
   </p>
   if has_arrived { <p class="verdict">{verdict(letter.score().percent())}</p> }
@@ -82,12 +86,13 @@ view Figures(letter: Letter, seconds: Int) {
   </dl>
 }
 
-view CopyButton(letter: Letter) {
+view CopyButton(letter: Letter, answer: Answer) {
   action copy_letter() {
     skip if running
 
     lines = letter.received_lines().map(line_text).join("\n")
-    text = "{lines}\n\nThat’s what I heard. Try the same wind: {link_to(game.flight.garden)}"
+    var text = "{lines}\n\nThat’s what I heard. Try the same wind: {link_to(game.flight.garden)}"
+    if answer.is_sent { text.add("\nI answered: {answer.text()}") }
     if await Clipboard.write(text) {
       toasts.show("Copied what you heard, with a link to this wind.", kind: :success)
     } else {

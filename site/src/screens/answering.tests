@@ -1,0 +1,173 @@
+import test_tabs { BrowserTab, css, open_blank_tab, wait }
+
+import ../playing { expect_in_view, fly_route, hold, offered, open_garden, pick, send_answer }
+
+with test_tabs
+
+fn draft(tab: BrowserTab) -> Text { tab.texts(css(".draft button")).join(" ") }
+
+fn words_left(tab: BrowserTab) -> Text { tab.texts(css("dialog [role=status]")).join(" ") }
+
+fn arrive() -> BrowserTab {
+  tab = open_garden()
+  fly_route(tab)
+  tab
+}
+
+test "an answer is made of what was heard, gets a reply, and is copied" {
+  set_time_limit(120s)
+  tab = arrive()
+  tab.click("Copy")
+  before = tab.copied() else panic("nothing was copied")
+  tab.click("Answer her")
+  expect tab.texts(css(".offered button")).join(" ")
+    == "Dearest stranger, I have dreamed about softer than moonlight. My This offer expires "
+      + "whenever you pass. I would leave every you. Will you share this beautiful forehead with "
+      + "Yours hopefully, Luna."
+  expect words_left(tab) == "8 more to pick"
+  for word in ["Dearest", "whenever", "forehead"] {
+    heard = css(".received .word", text: word)
+    expect tab.attribute(offered(tab, word), "style") is some(style)
+      and tab.attribute(heard, "style") == style
+  }
+
+  pick(tab, "I have dreamed about this beautiful forehead")
+  tab.click("Send")
+  expect tab.texts(css(".said")) == ["I have dreamed about this beautiful forehead"]
+  expect tab.is_visible("Luna replies") and not tab.is_visible("Answer her")
+  expect tab.texts(css(".reply")) == [
+    "You answered! I have no idea what it means, and I shall treasure it all my life, which is "
+      + "until Thursday.",
+  ]
+  expect tab.texts(css("dd"))[0] == "58%"
+  tab.click("Copy")
+  expect tab.copied() == "{before}\nI answered: I have dreamed about this beautiful forehead"
+}
+
+test "picks are limited, can be taken back, and wait until the ending is left" {
+  set_time_limit(120s)
+  tab = arrive()
+  tab.click("Answer her")
+  expect tab.is_disabled("Send")
+  pick(tab, "I I would leave every beautiful forehead with")
+  tab.press_in(offered(tab, "Luna."), "enter")
+  expect draft(tab) == "I I would leave every beautiful forehead with"
+  expect words_left(tab) == "0 more to pick"
+
+  tab.click(css(".draft button", text: "leave"))
+  expect draft(tab) == "I I would every beautiful forehead with"
+  expect words_left(tab) == "1 more to pick"
+  expect tab.count(css(".offered [aria-pressed=false]", text: "I")) == 0
+  pick(tab, "leave")
+  expect draft(tab) == "I I would every beautiful forehead with leave"
+  tab.click(css(".offered button", text: "leave"))
+
+  tab.click("Close")
+  tab.click("Copy")
+  expect (tab.copied() else "").ends_with("garden=1")
+  tab.click("Answer her")
+  expect draft(tab) == "I I would every beautiful forehead with"
+
+  tab.click("Close")
+  tab.click("Fly again")
+  wait(1s)
+  fly_route(tab)
+  tab.click("Answer her")
+  expect draft(tab) == "" and words_left(tab) == "8 more to pick"
+}
+
+test "the ending names whoever replies" {
+  set_time_limit(120s)
+  (words, replier) = each(
+    ("forehead with This offer", "Gerald"),
+    ("I offer forehead with This", "Lavender"),
+    ("forehead with you pass.", "Luna"),
+    ("whenever", "Lavender"),
+  )
+  tab = arrive()
+  send_answer(tab, words)
+  expect tab.texts(css(".said")) == [words] and tab.texts(css(".replier")) == ["{replier} replies"]
+}
+
+test "lingering leaves time for fewer words, but always for one" {
+  set_time_limit(120s)
+  (hover, flight, words) = each((53, 74, 2), (54, 75, 1), (64, 85, 1))
+  tab = open_garden()
+  tab.key_down("up")
+  wait(13s)
+  hold(tab, "right", 1s)
+  wait(4s)
+  hold(tab, "right", 1s)
+  wait(1s)
+  tab.key_up("up")
+  wait(1s * hover)
+  hold(tab, "up", 3s)
+  expect tab.texts(css("dd"))[3] == "{flight} s"
+  tab.click("Answer her")
+  expect words_left(tab) == "{words} more to pick"
+}
+
+test "there's no answering with no word heard, or after dawn" {
+  set_time_limit(120s)
+  tab = open_garden()
+  hold(tab, "right", 5s)
+  hold(tab, "up", 22s)
+  hold(tab, "left", 3s)
+  expect tab.is_visible("You found Luna") and tab.texts(css("dd")) == ["0%", "0 of 37", "0", "29 s"]
+  expect tab.texts(css(".answer")) == ["You never caught her question."]
+  expect not tab.is_visible("Answer her")
+
+  tab.click("Fly again")
+  wait(1s)
+  hold(tab, "up", 3s)
+  wait(88s)
+  expect tab.is_visible("Dawn came first") and tab.count(css(".received .word")) > 0
+  expect not tab.is_visible("Answer her")
+}
+
+test "the keyboard alone can pick, take back, close and send" {
+  set_time_limit(120s)
+  tab = arrive()
+  for key in ["tab", "enter", "tab", "enter", "tab", "space", "tab", "enter"] { tab.press(key) }
+  expect draft(tab) == "Dearest stranger, I"
+  tab.press("enter")
+  tab.press("escape")
+  expect tab.is_focused("Answer her")
+
+  tab.press("enter")
+  for _ in 0..32 { tab.press("tab") }
+  tab.press("enter")
+  expect draft(tab) == "stranger,"
+  for _ in 0..3 { tab.press("tab") }
+  expect tab.is_focused("Send")
+  tab.press("enter")
+  expect tab.is_focused(css(".sent")) and tab.texts(css(".said")) == ["stranger,"]
+}
+
+test "a finger can answer on a phone, and no word moves as it picks" {
+  set_time_limit(120s)
+  tab = open_blank_tab()
+  tab.add_touch_screen()
+  tab.resize(390, 700)
+  tab.visit("/?night=hello&garden=1")
+  tab.set_frame_rate(4)
+  wait(1s)
+  fly_route(tab)
+  expect_in_view(tab, "Answer her", 390.0, 700.0)
+  tab.tap("Answer her")
+  wait(1s)
+  places = tab.bounding_boxes(css(".offered button"))
+  for word in "Dearest stranger, moonlight. expires whenever beautiful forehead hopefully,".split(
+    ' '
+  ) {
+    tab.tap(offered(tab, word))
+  }
+
+  expect tab.bounding_boxes(css(".offered button")) == places
+  expect_in_view(tab, css("dialog button"), 390.0, 700.0)
+  tab.tap(css(".draft button", text: "expires"))
+  tab.tap("Send")
+  expect tab.texts(css(".said"))
+    == ["Dearest stranger, moonlight. whenever beautiful forehead hopefully,"]
+  expect not tab.overflows_horizontally(css("article"))
+}
