@@ -2,14 +2,17 @@ import router
 import widgets/toasts
 
 import ./game
+import ./keepsakes
 import ./records
+import ./rules/answer { Answer }
 import ./screens/arrival { Arrival }
 import ./screens/flying { Flying }
 import ./screens/title { Title }
 import ./sound
 
-// Nothing but an arrival can change a best.
-claim never uses Storage.set except [records.save_arrival, sound.toggle_muting]
+// Nothing but an arrival can change a best, and nothing but sending can change a letter.
+claim never uses Storage.set except [records.save_arrival, sound.toggle_muting, keepsakes.keep]
+claim before keepsakes.keep(_) { Answer.send returned true }
 
 // Back leaves the game, however many flights there have been.
 claim never uses router.push

@@ -1,4 +1,6 @@
 // The player's answer, which is made of words that were heard on one flight.
+import json { Json }
+
 import ./favorite { favorite_of, is_favorite }
 import ./flight { Flight, dawn_tick }
 import ./hearing { Whiff }
@@ -9,6 +11,7 @@ import ./speaker { Speaker }
 
 // A word belongs to the speaker whose puff supplied it.
 pub data Word { speaker: Speaker, text: Text }
+pub Word is Json
 
 fn word_of(whiff: Whiff) -> Word { Word { speaker: whiff.speaker(), text: whiff.word() } }
 
@@ -26,14 +29,20 @@ pub type Answer {
   pub readonly is_sent: Bool,
 }
   claim 0 <= @seconds <= 90
+  // There's time for one word, and for more only if they can all be said by dawn.
+  claim @picks.size <= 1 or @seconds + 8 * @picks.size <= 90
   // Every pick was heard, and none is made twice.
+  // allow(slow-guard): the claim above leaves 11 picks at most.
   claim every place in @picks { 0 <= place < @lines.flat_map(line => line).size }
+  // allow(slow-guard): the same holds here.
   claim every later in 0..@picks.size {
     every earlier in 0..later { @picks[earlier] != @picks[later] }
   }
-  // There's time for one word, and for more only if they can all be said by dawn.
-  claim @picks.size <= 1 or @seconds + 8 * @picks.size <= 90
   claim if @is_sent { @picks.size > 0 }
+
+// A night's letter is kept as the answer that was sent. One that breaks a claim above can't be
+// read.
+pub Answer is Json { is_saved = true }
 
 // After dawn it has no words to offer.
 pub fn Answer.new(flight: Flight) -> Answer {

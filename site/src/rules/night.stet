@@ -1,4 +1,6 @@
 // The five nights of the courtship, from the gentlest to the wildest.
+import json { Json }
+
 import ./scripts
 import ./speaker { Speaker }
 
@@ -10,6 +12,8 @@ pub table Night | title: Str     | weather: Str      | gustiness: F64 {
   plan          | "The Plan"     | "Gusty"           | 1.45
   question      | "The Question" | "Half a gale"     | 1.6
 }
+
+pub Night is Json
 
 pub fn Night.number(self) -> Int { Int(self) + 1 }
 

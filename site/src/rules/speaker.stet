@@ -1,4 +1,5 @@
 // Everyone in the garden who has something to say.
+import json { Json }
 
 pub type Role = admirer | flower | rival
 
@@ -21,3 +22,5 @@ pub table Speaker | title: Str     | role: Role | hue: Int | about: Str {
   mortimer        | "Mortimer"     | :rival     | 212      | "a rival in mourning"
   hawk            | "Captain Hawk" | :rival     | 198      | "a rival, speaking from the cockpit"
 }
+
+pub Speaker is Json

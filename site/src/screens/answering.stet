@@ -1,6 +1,7 @@
 // Where the player answers, from the words that were heard.
 import widgets/dialog
 
+import ../keepsakes
 import ../rules/answer { Answer, Word }
 import ./exchange { Exchange }
 
@@ -8,7 +9,9 @@ pub view Answering(edit answer: Answer) {
   var is_open = false
 
   fn send() {
-    if @answer.send() { @is_open = false }
+    if not @answer.send() { return }
+    keepsakes.keep(@answer)
+    @is_open = false
   }
 
   if @answer.is_sent {

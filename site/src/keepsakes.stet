@@ -1,0 +1,35 @@
+// Keeps each night's letter in the browser.
+import storage
+
+import ./rules/answer { Answer }
+import ./rules/keepsake { believed }
+import ./rules/night { Night }
+
+// Each has a slot of its own, so that neither damage to one nor a race between tabs costs another.
+live hello = storage.slot<Answer?>("letter-hello", none)
+live poem = storage.slot<Answer?>("letter-poem", none)
+live apology = storage.slot<Answer?>("letter-apology", none)
+live plan = storage.slot<Answer?>("letter-plan", none)
+live question = storage.slot<Answer?>("letter-question", none)
+
+pub fn letter_on(night: Night) -> Answer? {
+  stored = match night {
+    :hello => @hello.value
+    :poem => @poem.value
+    :apology => @apology.value
+    :plan => @plan.value
+    :question => @question.value
+  }
+
+  believed(stored, night)
+}
+
+pub fn keep(take answer: Answer) {
+  match answer.night {
+    :hello => @hello.set(answer)
+    :poem => @poem.set(answer)
+    :apology => @apology.set(answer)
+    :plan => @plan.set(answer)
+    :question => @question.set(answer)
+  }
+}
