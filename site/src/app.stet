@@ -5,6 +5,7 @@ import ./game
 import ./keepsakes
 import ./records
 import ./rules/answer { Answer }
+import ./screens/album { Album }
 import ./screens/arrival { Arrival }
 import ./screens/flying { Flying }
 import ./screens/title { Title }
@@ -31,6 +32,7 @@ view Page() {
   >
     match game.phase {
       :title => <Title/>
+      :letters => <Album/>
       :ready | :flying | :paused => <Flying/>
       :over => <Arrival/>
     }

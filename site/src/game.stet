@@ -11,11 +11,14 @@ import ./rules/point { Point }
 import ./sound
 
 // The wind waits while the game is `ready`, until the player first steers.
-pub type Phase = title | ready | flying | paused | over
+pub type Phase = title | letters | ready | flying | paused | over
 
 pub var phase = if linked_garden() is none { Phase.title } else { Phase.ready }
 pub var flight = Flight(linked_garden() else Garden(:hello, 0))
 pub var controls = Controls()
+
+// The letters have the title's address.
+live is_at_home = @phase is :title | :letters
 
 // The time to draw, in ticks. The flight is kept up to one tick ahead of it.
 pub var time = 0.0
@@ -23,8 +26,8 @@ pub var time = 0.0
 // However the player takes off, the browser has been asked for sound by then.
 tested claim if @phase == :flying { sound.is_awake }
 
-// A reload brings back what's on the screen: the title, or the garden of this flight.
-tested claim if @phase == :title {
+// A reload brings back the garden of the flight that's on the screen, or else the title.
+tested claim if @phase is :title | :letters {
   linked_garden() is none
 } else {
   router.query("night") == @flight.garden.night.name
@@ -33,9 +36,9 @@ tested claim if @phase == :title {
 
 // It watches the address too, since Back can bring an old one to a page that stays open.
 task keep_address_true {
-  restart on @phase == :title, @flight.garden.night, @flight.garden.seed, router.url
+  restart on @is_at_home, @flight.garden.night, @flight.garden.seed, router.url
 
-  if @phase == :title { clear_address() } else { put_in_address(@flight.garden) }
+  if @is_at_home { clear_address() } else { put_in_address(@flight.garden) }
 }
 
 pub fn begin(night: Night) { begin_in(Garden(night, random_seed())) }
@@ -46,7 +49,7 @@ pub fn change_wind() { begin_in(@flight.garden.in_new_wind(random_seed())) }
 
 fn random_seed() -> Int { Random.below(1_000_000) }
 
-fn begin_in(take garden: Garden) {
+pub fn begin_in(take garden: Garden) {
   @flight = Flight(garden)
   @controls = Controls()
   @time = 0.0
@@ -54,6 +57,8 @@ fn begin_in(take garden: Garden) {
 }
 
 pub fn leave() { @phase = :title }
+
+pub fn show_letters() { @phase = :letters }
 
 pub fn advance(ticks: F64) {
   steering = @controls.steering()

@@ -55,7 +55,11 @@ pub fn line_text(line: [Whiff]) -> Text {
 // An ellipsis, for a line whose end was missed.
 pub fn trailing_off(line: [Whiff]) -> Text {
   last = line.last() else return ""
-  if [".", "?", "!"].any(mark => last.word().ends_with(mark)) { "" } else { "…" }
+  trailing_off_after(last.word())
+}
+
+pub fn trailing_off_after(last_word: Str) -> Text {
+  if [".", "?", "!"].any(mark => last_word.ends_with(mark)) { "" } else { "…" }
 }
 
 // Which line a word was said in. It keeps counting when the speaker starts again.

@@ -3,6 +3,7 @@ import widgets/dialog
 
 import ../keepsakes
 import ../rules/answer { Answer, Word }
+import ./album { AlbumButton }
 import ./exchange { Exchange }
 
 pub view Answering(edit answer: Answer) {
@@ -17,6 +18,7 @@ pub view Answering(edit answer: Answer) {
   if @answer.is_sent {
     <section class="sent" aria-label="Your answer and its reply" tabindex="-1" autofocus>
       <Exchange answer={@answer}/>
+      <AlbumButton/>
     </section>
   } else if not @answer.heard().is_empty() {
     <button class="primary open" on.click={@is_open = true}>"Answer her"</button>

@@ -74,6 +74,12 @@ test "picks are limited, can be taken back, and wait until the ending is left" {
   fly_route(tab)
   tab.click("Answer her")
   expect draft(tab) == "" and words_left(tab) == "8 more to pick"
+
+  tab.click("Close")
+  tab.click("All nights")
+  expect tab.texts(css(".note"))[0] == "58% understood"
+  tab.click("Our letters")
+  expect tab.count(css("p", text: "Not yet answered")) == 5
 }
 
 test "the ending names whoever replies" {
@@ -107,9 +113,12 @@ test "lingering leaves time for fewer words, but always for one" {
   expect words_left(tab) == "{words} more to pick"
 }
 
-test "there's no answering with no word heard, or after dawn" {
-  set_time_limit(120s)
-  tab = open_garden()
+test "there's no answering with no word heard, or after dawn, and the letter stays" {
+  set_time_limit(180s)
+  tab = arrive()
+  send_answer(tab, "I have dreamed about this beautiful forehead")
+  tab.click("Fly again")
+  wait(1s)
   hold(tab, "right", 5s)
   hold(tab, "up", 22s)
   hold(tab, "left", 3s)
@@ -123,6 +132,10 @@ test "there's no answering with no word heard, or after dawn" {
   wait(88s)
   expect tab.is_visible("Dawn came first") and tab.count(css(".received .word")) > 0
   expect not tab.is_visible("Answer her")
+
+  tab.click("All nights")
+  tab.click("Our letters")
+  expect tab.texts(css(".said")) == ["I have dreamed about this beautiful forehead"]
 }
 
 test "the keyboard alone can pick, take back, close and send" {
@@ -142,6 +155,11 @@ test "the keyboard alone can pick, take back, close and send" {
   expect tab.is_focused("Send")
   tab.press("enter")
   expect tab.is_focused(css(".sent")) and tab.texts(css(".said")) == ["stranger,"]
+
+  for key in ["tab", "enter"] { tab.press(key) }
+  expect tab.is_focused(css("h1", text: "Our letters"))
+  for key in ["tab", "tab", "enter"] { tab.press(key) }
+  expect tab.texts(css("h1")) == ["Night 1 The Hello"]
 }
 
 test "a finger can answer on a phone, and no word moves as it picks" {
@@ -170,4 +188,9 @@ test "a finger can answer on a phone, and no word moves as it picks" {
   expect tab.texts(css(".said"))
     == ["Dearest stranger, moonlight. whenever beautiful forehead hopefully,"]
   expect not tab.overflows_horizontally(css("article"))
+
+  tab.tap("Our letters")
+  expect not tab.overflows_horizontally(css(".album"))
+  tab.tap("Fly this wind")
+  expect tab.texts(css("h1")) == ["Night 1 The Hello"]
 }

@@ -91,7 +91,7 @@ li {
 @media (orientation: portrait) {
   .cover {
     padding: 1.1rem;
-    background: linear-gradient(transparent 24%, #070b16f2 42%);
+    background: linear-gradient(transparent 20%, #070b16f2 35%);
   }
 
   .words {

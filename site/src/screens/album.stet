@@ -1,0 +1,62 @@
+// "Our letters", which has each night's letter.
+import icons { Icon }
+
+import ../game
+import ../keepsakes
+import ../rules/answer { Answer }
+import ../rules/garden { Garden }
+import ../rules/letter { trailing_off_after }
+import ../rules/night { Night }
+import ./exchange { Exchange, Words }
+
+pub view AlbumButton() {
+  <button class="open" on.click={game.show_letters()}>
+    <Icon name={icons.mail}/>"Our letters"
+  </button>
+}
+
+pub view Album() {
+  <section class="album">
+    <header>
+      <h1 tabindex="-1" autofocus>"Our " <em>"letters"</em></h1>
+      <p>"Five nights, tied with a thread of gold."</p>
+      <button class="ghost" on.click={game.leave()}>
+        <Icon name={icons.arrow_left}/>"All nights"
+      </button>
+    </header>
+    <ol aria-label="Letters">
+      for night in Night.all {
+        letter = keepsakes.letter_on(night)
+        <li class.kept={letter is not none}>
+          <h2><small class="eyebrow">"Night {night.number()} "</small>{night.title}</h2>
+          if letter is some(kept) {
+            <KeptLetter letter={kept}/>
+          } else {
+            <p class="blank">"Not yet answered"</p>
+          }
+        </li>
+      }
+    </ol>
+  </section>
+}
+
+view KeptLetter(letter: Answer) {
+  if letter.replier() is some(speaker) {
+    <span class="seal" aria-hidden="true" style.background-color="hsl({speaker.hue} 55% 62%)">
+      <Icon name={icons.heart}/>
+    </span>
+  }
+  <div class="heard">
+    for i, line in letter.lines key i {
+      last = line.last() else continue
+      <p><Words words={line}/>{trailing_off_after(last.text)}</p>
+    }
+  </div>
+  <Exchange answer={letter}/>
+  <footer>
+    <small>"Garden {letter.garden}"</small>
+    <button on.click={game.begin_in(Garden(letter.night, letter.garden))}>
+      <Icon name={icons.wind}/>"Fly this wind"
+    </button>
+  </footer>
+}
