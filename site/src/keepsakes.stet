@@ -2,8 +2,9 @@
 import storage
 
 import ./rules/answer { Answer }
-import ./rules/keepsake { believed }
+import ./rules/keepsake { believed, betrothed }
 import ./rules/night { Night }
+import ./rules/speaker { Speaker }
 
 // Each has a slot of its own, so that neither damage to one nor a race between tabs costs another.
 live hello = storage.slot<Answer?>("letter-hello", none)
@@ -23,6 +24,8 @@ pub fn letter_on(night: Night) -> Answer? {
 
   believed(stored, night)
 }
+
+pub live spouse: Speaker? = betrothed(Night.all.map(night => letter_on(night)?.replier()))
 
 pub fn keep(take answer: Answer) {
   match answer.night {

@@ -1,6 +1,8 @@
-// Which stored letters are believed.
+// Which stored letters are believed, and whose wedding they lead to.
 import ./answer { Answer, Word }
+import ./favorite { favorite_of, times }
 import ./night { Night }
+import ./speaker { Speaker }
 
 // Anyone may have edited what's stored for a night, so it's only believed by way of this.
 pub fn believed(stored: Answer?, night: Night) -> Answer? {
@@ -26,4 +28,38 @@ spec fn is_letter_of(letter: Answer, night: Night) -> Bool {
 
 fn is_said(word: Word, night: Night) -> Bool {
   night.script().parts().any(part => part.speaker == word.speaker and part.words().has(word.text))
+}
+
+// `repliers` has whoever replied on each night, in the order of the nights.
+pub fn betrothed(repliers: [Speaker?]) -> Speaker? {
+  require repliers.size > 0
+  claim (result is none) == repliers.has(none)
+
+  // Nobody replied on more nights. A tie goes to Luna, or else to whoever replied on the latest.
+  claim if result is some(spouse) {
+    repliers.has(spouse) and every night, other in repliers {
+      nights_of(other, repliers) <= nights_of(spouse, repliers)
+        and if nights_of(other, repliers) == nights_of(spouse, repliers) and spouse != :luna {
+          other != :luna and repliers[night..].has(spouse)
+        }
+    }
+  }
+
+  var latest_first = List<Speaker>()
+  for night, replier in reverse repliers {
+    invariant latest_first.size == repliers.size - night
+    invariant every i, speaker in latest_first { repliers[repliers.size - 1 - i] == speaker }
+    invariant every speaker: Speaker {
+      times(speaker, latest_first) == nights_of(speaker, repliers[night..])
+    }
+
+    latest_first.push(try replier)
+  }
+
+  prove every night, replier in repliers { replier == latest_first[repliers.size - 1 - night] }
+  favorite_of(latest_first)
+}
+
+spec fn nights_of(replier: Speaker?, repliers: [Speaker?]) -> Int {
+  repliers.count(it => it == replier)
 }

@@ -49,3 +49,24 @@ test "the longest answer to any flight is believed, just as it was sent" (outing
     expect read(json.encode(answer), outing.night) == answer and answer.reply() is not none
   }
 }
+
+const suitors: List<Speaker?> = [none, :luna, :gerald, :tiger, :hawk]
+
+// Goes through the nights in order, so that a later one takes a tie from anyone but Luna.
+fn plain_wedding(repliers: [Speaker?]) -> Speaker? {
+  var spouse: Speaker? = none, most = 0
+  for replier in repliers {
+    if replier is none { return none }
+    nights = repliers.count(it => it == replier)
+    if nights > most or (nights == most and spouse != :luna) { (spouse, most) = (replier, nights) }
+  }
+
+  spouse
+}
+
+test "the wedding matches a plain model, however four suitors share the five nights" {
+  for number in 0..5.pow(5) {
+    repliers = List.filled_by(5, night => suitors[number / 5.pow(night) % 5])
+    expect betrothed(repliers) == plain_wedding(repliers)
+  }
+}

@@ -119,3 +119,26 @@ footer {
   justify-content: space-between;
   gap: 0.5rem;
 }
+
+.wedding {
+  text-align: center;
+  font: clamp(1.4rem, 4vw, 1.9rem) / 1.35 var(--font-heading);
+}
+
+/* The thread ends at the moon. */
+.wedding::before {
+  content: "";
+  display: block;
+  width: 9rem;
+  height: 11rem;
+  margin: 0 auto;
+  background:
+    radial-gradient(circle at 50% 6.5rem, #fff4d2 2.45rem, #f2c65c59 2.5rem, transparent 4.5rem),
+    linear-gradient(var(--gold) 0 0) top / 1px 50% no-repeat;
+}
+
+.wedding span {
+  display: block;
+  font-size: 1.15em;
+  font-style: italic;
+}

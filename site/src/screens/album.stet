@@ -37,6 +37,12 @@ pub view Album() {
         </li>
       }
     </ol>
+    if keepsakes.spouse is some(spouse) {
+      <p class="wedding">
+        "The wedding is at moonrise. "
+        <span style.color="hsl({spouse.hue} 90% 80%)">"You are marrying {spouse.title}."</span>
+      </p>
+    }
   </section>
 }
 

@@ -88,3 +88,30 @@ test "full storage doesn't spoil an answer, and the page says that it wasn't sav
   tab.click("Our letters")
   expect answers(tab)[0] == "forehead"
 }
+
+// Answers a night's first garden with one word, and returns how the letters then end.
+fn wedding_after(tab: BrowserTab, night: Night, word: Str, replier: Str) -> Text {
+  tab.visit("/?night={night.name}&garden=1")
+  wait(1s)
+  fly_route(tab)
+  send_answer(tab, word)
+  expect tab.is_visible("{replier} replies") and not tab.screen().contains("wedding")
+  tab.click("Our letters")
+  tab.texts(css(".wedding")).join(" ")
+}
+
+test "once all five nights are answered, the wedding goes to whoever replied most" {
+  set_time_limit(10m)
+  tab = open_garden()
+  expect wedding_after(tab, :hello, "forehead", "Gerald") == ""
+  expect wedding_after(tab, :poem, "squats", "Tiger") == ""
+  expect wedding_after(tab, :apology, "sorry", "Luna") == ""
+  expect wedding_after(tab, :plan, "bowling", "Gerald") == ""
+  marrying = "The wedding is at moonrise. You are marrying"
+  expect wedding_after(tab, :question, "anyone", "Captain Hawk") == "{marrying} Gerald."
+  expect wedding_after(tab, :poem, "radiant", "Luna") == "{marrying} Luna."
+  expect wedding_after(tab, :hello, "offer", "Lavender") == "{marrying} Luna."
+  expect wedding_after(tab, :poem, "squats", "Tiger") == "{marrying} Luna."
+  expect wedding_after(tab, :apology, "umbrella?", "Primrose") == "{marrying} Captain Hawk."
+  expect answers(tab) == ["offer", "squats", "umbrella?", "bowling", "anyone"]
+}

@@ -37,9 +37,6 @@ pub view Arrival() {
           if @has_arrived { "You found Luna" } else { "Dawn came first" }
         </h1>
         <Question letter={@letter} has_arrived={@has_arrived}/>
-        if @has_arrived and @night.next() is none {
-          <p class="answer">"The wedding is at moonrise. Gerald has invited himself."</p>
-        }
         <Answering answer={edit @answer}/>
       </header>
       <Received letter={@letter} replay={edit @replay}/>

@@ -70,11 +70,11 @@ test "Copy gives what was heard, and a link to the same garden" {
   expect lines[7].ends_with("/?night=hello&garden=1")
 }
 
-test "the last night ends in a wedding, and has no night after it" {
+test "the last night has no wedding line of its own, and no night after it" {
   set_time_limit(120s)
   tab = open_garden(night: :question)
   fly_route(tab)
-  expect tab.is_visible("The wedding is at moonrise. Gerald has invited himself.")
+  expect tab.is_visible("You found Luna") and not tab.screen().contains("wedding")
   expect not tab.is_visible("Next night")
 }
 
