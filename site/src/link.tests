@@ -1,6 +1,6 @@
 import test_tabs { BrowserTab, css, open_tab, role, wait }
 
-import ./playing { fly_route, open_garden }
+import ./playing { fly_route, open_garden, send_answer }
 import ./rules/flight { Flight }
 import ./rules/moth { Steering }
 
@@ -99,7 +99,7 @@ fn words_of_surge(garden: Garden) -> List<Text> {
 }
 
 // The ways to leave a flight in the link's garden, and the screens that offer them.
-type Screen = pause | arrival | dawn
+type Screen = pause | arrival | dawn | letters
 
 table Way  | screen: Screen | button: Str      | night: Night | keeps_wind: Bool {
   restart  | :pause         | "Start over"     | :hello       | true
@@ -111,6 +111,7 @@ table Way  | screen: Screen | button: Str      | night: Night | keeps_wind: Bool
   rechoose | :arrival       | "All nights"     | :hello       | false
   retry    | :dawn          | "Fly again"      | :hello       | true
   give_up  | :dawn          | "New wind"       | :hello       | false
+  revisit  | :letters       | "Fly this wind"  | :hello       | true
 }
 
 fn reach(tab: BrowserTab, screen: Screen) {
@@ -123,6 +124,11 @@ fn reach(tab: BrowserTab, screen: Screen) {
     :dawn => {
       surge(tab, 1s)
       wait(90s)
+    }
+    :letters => {
+      fly_route(tab)
+      send_answer(tab, "forehead")
+      tab.click("Our letters")
     }
   }
 }

@@ -73,11 +73,17 @@ li:first-child::before {
   outline-offset: -8px;
   background: radial-gradient(120% 80% at 50% 0, #262138, #171628);
   box-shadow: 0 1rem 2.5rem #000a;
-  rotate: -0.5deg;
 }
 
-.kept:nth-child(even) {
-  rotate: 0.6deg;
+/* On a phone, a long letter that hung askew would run off the edge. */
+@media (min-width: 44rem) {
+  .kept {
+    rotate: -0.5deg;
+  }
+
+  .kept:nth-child(even) {
+    rotate: 0.6deg;
+  }
 }
 
 h2 {

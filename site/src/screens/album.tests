@@ -1,6 +1,6 @@
-import test_tabs { BrowserTab, becomes_true, css, role, wait }
+import test_tabs { BrowserTab, becomes_true, css, open_tab, role, wait }
 
-import ../playing { fly_route, open_garden, send_answer }
+import ../playing { expect_in_view, fly_route, open_garden, send_answer }
 
 with test_tabs
 
@@ -114,4 +114,28 @@ test "once all five nights are answered, the wedding goes to whoever replied mos
   expect wedding_after(tab, :poem, "squats", "Tiger") == "{marrying} Luna."
   expect wedding_after(tab, :apology, "umbrella?", "Primrose") == "{marrying} Captain Hawk."
   expect answers(tab) == ["offer", "squats", "umbrella?", "bowling", "anyone"]
+}
+
+test "five of the longest letters fit a phone, and the keyboard reaches their end" {
+  set_time_limit(120s)
+  tab = open_tab("/")
+  tab.set_frame_rate(4)
+  tab.resize(390, 700)
+
+  // A whiff lasts a quarter of a second, so no flight hears more than these 366 words.
+  line = "[{List.filled(6, Text(`{"speaker":"luna","text":"Luna."}`)).join(",")}]"
+  for night in Night.all {
+    tab.store(
+      :local,
+      "letter-{night.name}",
+      "\{\"night\":\"{night.name}\",\"garden\":-9223372036854775808,\"seconds\":90,"
+        + "\"lines\":[{List.filled(61, line).join(",")}],\"picks\":[365],\"is_sent\":true}",
+    )
+  }
+
+  tab.click("Our letters")
+  expect tab.count(css(".heard span")) == 5 * 366 and not tab.overflows_horizontally(css(".album"))
+  for _ in 0..6 { tab.press("tab") }
+  expect tab.is_focused(css("li:last-child button"))
+  expect_in_view(tab, css(".wedding"), 390.0, 700.0)
 }

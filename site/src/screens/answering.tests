@@ -111,6 +111,13 @@ test "lingering leaves time for fewer words, but always for one" {
   expect tab.texts(css("dd"))[3] == "{flight} s"
   tab.click("Answer her")
   expect words_left(tab) == "{words} more to pick"
+
+  // These are too many words for a short window, so they scroll and leave Send in view.
+  tab.resize(390, 450)
+  tab.click(css(".offered button:last-child"))
+  expect tab.bounding_box(css(".offered button:first-child")).y
+    < tab.bounding_box(css(".offered")).y
+  expect_in_view(tab, css(".draft button, dialog footer button"), 390.0, 450.0)
 }
 
 test "there's no answering with no word heard, or after dawn, and the letter stays" {
