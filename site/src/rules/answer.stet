@@ -143,7 +143,6 @@ pub proof fn no_word_is_used_too_often(answer: Answer, word: Word) {
   claim answer.words().count(it => it == word) <= answer.heard().count(it => it == word)
 
   picks_use_up_words(answer.heard(), answer.picks, word)
-  prove answer.words() == answer.picks.map(place => answer.heard()[place])
 }
 
 // Each pick crosses out a word, which the others can't then use.
@@ -160,7 +159,5 @@ proof fn picks_use_up_words(heard: [Word], picks: [Int], word: Word) {
     other_word = Word { speaker: if word.speaker == :luna { :gerald } else { :luna }, text: "" }
     crossed_out = heard.with_item_at(picks[picks.size - 1], other_word)
     picks_use_up_words(crossed_out, others, word)
-    count_with(heard, picks[picks.size - 1], other_word, it => it == word)
-    count_same(others, place => heard[place] == word, place => crossed_out[place] == word)
   }
 }
