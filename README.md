@@ -60,12 +60,18 @@ The claims are in site/src/rules, in the files named here. These are proved for 
 - **A new wind** keeps the night, and has a different number, whichever one is drawn. (`garden`)
 - **A night's best is from 0 to 100.** It's the number that was read for that night if that's in the range, and otherwise there's none. (`bests`)
 - **Adding a flight to the bests** keeps the higher of its score and that night's best, so a real best is never lowered or lost. It changes no other night, and nothing at all unless the moth arrived. (`bests`)
+- **An answer is offered just that flight's transcript,** in order, with each word's own speaker, and nothing after dawn. It has that flight's night, garden and time. (`answer`)
+- **Every word of an answer is one that was offered.** None is used more often than it was heard, and there are never more than there was time for. A pick is refused only if it's made already, there's no time left for it, or the answer has gone. (`answer`)
+- **Sending needs a word, and works once.** After it, picking and taking back change nothing. (`answer`)
+- **The reply comes from whoever has the most words in the answer,** with ties as “Answering” says. (`answer`, `favorite`)
+- **Given who replied on each night, the wedding goes to whoever “Our letters” names above,** and there's none while a night has no reply. (`keepsake`)
+- **A letter that's read from storage is believed** just when it's a sent answer of that night, and each word that it heard is in its speaker's part. (`keepsake`)
 
-Four more are about the page. Nothing on the flying screen asks a plume where its puffs are, except to lay out a garden or to fly in it, so the only scent that it can show has been felt (`screens/flying`, `draw/dark`). Only saving an arrival and the mute button write to storage (`app`). No puff's word is given a place that overlaps the square kept for the player's moth (`draw/labels`). And however far out the map is zoomed, it looks for plants only in the garden (`draw/foliage`).
+Four more are about the page. Nothing on the flying screen asks a plume where its puffs are, except to lay out a garden or to fly in it, so the only scent that it can show has been felt (`screens/flying`, `draw/dark`). Only saving an arrival, the mute button and keeping a letter write to storage, and a letter is kept only when an answer has just been sent (`app`). No puff's word is given a place that overlaps the square kept for the player's moth (`draw/labels`). And however far out the map is zoomed, it looks for plants only in the garden (`draw/foliage`).
 
 ### Where the proofs stop
 
-They cover calls that return, so they assume that working out the air, the letter and the score doesn't panic or hang. They're about values, and not about what's drawn from them.
+They cover calls that return, so they assume that working out the air, the letter, the score and the reply doesn't panic or hang. They're about values, and not about what's drawn from them.
 
 These are only tested:
 
@@ -78,12 +84,17 @@ These are only tested:
 - That the address names the flight, which is a claim that the page's tests check as they run. They also take each way into a flight, and compare its words with those of the garden in the address.
 - That Back leaves the game. The compiler checks only that the page never asks its router to add a step.
 - That the page saves the flight that was just flown, that two tabs keep each other's bests, and that reading them from storage loses no real one, whatever another night holds.
+- That the page answers the flight that was just flown, and keeps the answer that was just sent. That this changes only its own night's letter is tested on each of the five nights.
+- That a real letter is believed and unchanged when it's read back, that two tabs keep each other's letters, and that a damaged one costs nothing else.
+- That a reply's words are its speaker's own for that night, and that the wedding is worked out from the five letters' replies.
 - That the moth is painted inside its square. Tests look for words on its wings through a replay and in close-ups, and for the six names on the last night's map.
 - The controls and what the page shows, including that scent is painted only at the antennae. Page tests read back the words, the figures and samples of the canvas's pixels.
 
-Generated flights are also compared with plain models of the touches, the transcript and the letter.
+Generated flights are also compared with plain models of the touches, the transcript and the letter. Picking and the wedding have plain models too.
 
 One rule is checked as each garden is laid out: Luna's first word has to reach a moth that hovers at the start, or another wind is chosen. That it also reaches one that surges is only tested.
+
+An answer's rules are checked again whenever a stored letter is read, against the words and the time that are stored with it. The flight itself isn't kept, so a letter that's forged to keep all the rules is believed.
 
 Otherwise, the words written on the map were checked only by eye. Of the sound, the tests cover only some pitches, the mute button's setting, and that it's been asked for by the time that the moth takes off. Nobody has listened to it. A browser allows no sound until a finger is lifted, so the first drag after opening a link is silent.
 
@@ -96,12 +107,14 @@ Otherwise, the words written on the map were checked only by eye. Of the sound, 
 - Each scent has its own color on the antennae, and leaves a little dust on the wind. The dust may drift from a touch, since it tells only of scent that was really felt.
 - A speaker can be seen only from about a wingspan and a half away.
 - A line whose ending was missed is shown with “…”.
+- If the browser won't store a letter, the page says so, and has it until it's reloaded.
+- A letter's reply is worked out from its answer each time that it's shown, so rewording one in `scripts.stet` rewords it in old letters too. Taking a word out of a part costs the letters that heard it.
 - A flight that you don't answer leaves only its score. Its letter is gone once you leave it or reload, unless you copied it.
 
 ## The code
 
-- site/src/rules has the game, with no vars or views. The air is a function of the time alone, which is why any moment can be shown again. What everyone says is in `scripts.stet`.
+- site/src/rules has the game, with no vars or views. The air is a function of the time alone, which is why any moment can be shown again. What everyone says and replies is in `scripts.stet`.
 - site/src/draw paints the canvas. `dark.stet` is what the moth sees, and `lit.stet` is what's really there.
-- site/src/screens has the views, and `game.stet` has the flight that's under way, and keeps the address in step with it.
+- site/src/screens has the views, and `game.stet` has the flight that's under way, and keeps the address in step with it. `records.stet` stores the bests, and `keepsakes.stet` the letters.
 
-The page uses Stet's look, icons, dialog and toasts. It leaves out widgets/shortcuts, which hears presses and not held keys, and extra/zoomable, since the map redraws itself at each scale and moves to the word that you pick.
+The page uses Stet's look, icons, dialog and toasts. It leaves out widgets/shortcuts, which hears presses and not held keys, and extra/zoomable, since the map redraws itself at each scale and moves to the word that you pick. An answer is picked with plain buttons and not with combobox's MultiSelect, which is for typing, and hides its options in a list that drops each one as it's chosen. Nor does it use widgets/list_keys, since Tab reaches each word, as it does in “What you heard”.
