@@ -170,8 +170,8 @@ pub const apology = Script {
         Without prejudice, Barnaby.
         """,
       reply: """
-        Your remarks constitute a binding offer of marriage, which I accept without admitting to the sweater.
-        My invoice follows.
+        Your remarks constitute a binding offer of marriage, which I accept without admitting to
+        the sweater. My invoice follows.
         """,
     },
     Part {
