@@ -29,6 +29,12 @@ After an arrival, **Answer her** offers each word that you heard, in order and i
 
 A word belongs to the speaker whose puff supplied it, and whoever has the most words in your answer replies. A tie goes to Luna if she's in it, and otherwise to whichever of the tied comes first in the answer. Each speaker has a different reply on each night. After sending, **Copy** adds a last line with your answer.
 
+### Saying it again
+
+If the night has a letter in “Our letters”, from any garden, **Answer her** shows its answer under “Last time”. **Say it again** picks those words in their order, in place of whatever was picked, and takes the earlier one where a word is on offer twice. They're ordinary picks, and nothing is sent. Until it's pressed, a new flight's answer is empty.
+
+It can pick only what you could pick by hand. It skips a word that this flight didn't hear from the same speaker, or didn't hear that many times, and it stops when there's no time for more. That may leave nothing picked. “Last time” still shows the whole answer, with a line that says how many of its words can be said.
+
 ### Our letters
 
 Sending keeps that night's letter in the browser: its garden, all that you heard, your answer and the reply. It replaces that night's earlier letter, whatever the scores. **Our letters**, on the title and beside a reply, shows the five nights in order. It has the title's address, so a reload there opens the title. **Fly this wind** begins a letter's night in its garden.
@@ -42,6 +48,8 @@ These must always hold:
 - Every word of an answer, sent or kept, was heard on that very flight. None is used more often than it was heard, and there are never more than there was time for.
 - The reply and the wedding go to whoever these rules name.
 - Only sending changes a kept letter, and only that night's.
+- “Last time” is the answer that “Our letters” has for this night, and never another night's.
+- “Say it again” sends nothing, and changes no kept letter.
 
 ## The rules, and what's proved
 
@@ -100,6 +108,7 @@ Otherwise, the words written on the map were checked only by eye. Of the sound, 
 
 ## Where the brief was open
 
+- **For the owner:** “Say it again” was asked to fill in the last answer from any garden, but an answer may have only this flight's words, and only as many as there's time for. That rule wins, so the answer can come back shorter. Lavender's “have” doesn't stand in for Luna's, since it would count toward a reply from Lavender. Should it?
 - “Together” means first touching either antenna within the same *whiff*, which is the quarter of a second that begins when a new puff touches. Strength is taken at each puff's first touch.
 - A tie goes to the puff that touched first, or to Luna if they touched at the same instant.
 - Only puffs that first touch in the same whiff have arrived together. One that has had its turn still lights an antenna, but drowns out nothing.
