@@ -85,11 +85,13 @@ pub fn Answer.words(self) -> List<Word> {
 
 pub fn Answer.text(self) -> Text { @words().map(word => word.text).join(" ") }
 
+pub fn Answer.words_allowed(self) -> Int { max(1, (seconds_to_dawn - @seconds) / seconds_per_word) }
+
 // How many more words there's time for.
 pub fn Answer.words_left(self) -> Int {
   claim result >= 0 and result + @picks.size == max(1, (90 - @seconds) / 8)
 
-  max(1, (seconds_to_dawn - @seconds) / seconds_per_word) - @picks.size
+  @words_allowed() - @picks.size
 }
 
 pub fn Answer.pick(edit self, place: Int) {
@@ -106,6 +108,31 @@ pub fn Answer.take_back(edit self, place: Int) {
   claim @picks == if @is_sent { old @picks } else { (old @picks).filter(it => it != place) }
 
   if not @is_sent { @picks.retain(it => it != place) }
+}
+
+// The picks that say as much of `words` as this flight allows. An earlier flight's words may not
+// all have been heard on this one, and there may be less time for them.
+pub fn Answer.picks_for(self, words: [Word]) -> List<Int> {
+  heard = @heard()
+  var picks = List<Int>()
+  for word in words {
+    if picks.size == @words_allowed() { break }
+    if first_unpicked(word, heard, picks) is some(place) { picks.push(place) }
+  }
+
+  picks
+}
+
+fn first_unpicked(word: Word, heard: [Word], picks: [Int]) -> Int? {
+  for place, offered in heard {
+    if offered == word and not picks.has(place) { return place }
+  }
+
+  none
+}
+
+pub fn Answer.say_again(edit self, words: [Word]) {
+  if not @is_sent { @picks = @picks_for(words) }
 }
 
 pub fn Answer.can_be_sent(self) -> Bool { not @is_sent and not @picks.is_empty() }
