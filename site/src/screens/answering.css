@@ -35,6 +35,28 @@ h2 {
   outline: none;
 }
 
+.last {
+  display: grid;
+  grid-template-columns: minmax(0, 1fr) auto;
+  align-items: center;
+  column-gap: 0.6rem;
+  padding-inline-start: 0.7rem;
+  border-inline-start: 2px solid var(--gold);
+}
+
+.last button {
+  grid-area: 1 / 2 / 3;
+}
+
+.last-words {
+  font: 1.05rem / 1.3 var(--font-heading);
+}
+
+.shortfall {
+  grid-column: 1 / -1;
+  font-size: 0.8rem;
+}
+
 .offered {
   display: flex;
   flex-wrap: wrap;
@@ -92,6 +114,22 @@ h2 {
   min-width: 1.5rem;
   padding-inline: 0.2rem;
   font-size: 1.35rem;
+}
+
+/* With "Last time" above them, the words on offer may have to scroll, and would slide if this
+   changed size. So its rows share one height. */
+.last ~ .draft {
+  align-content: stretch;
+  height: 5.5rem;
+  overflow-y: auto;
+}
+
+.last ~ .draft .word {
+  min-height: 1.5rem;
+}
+
+.last ~ .draft p {
+  align-self: center;
 }
 
 @media (hover: hover) {

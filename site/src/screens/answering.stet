@@ -4,7 +4,7 @@ import widgets/dialog
 import ../keepsakes
 import ../rules/answer { Answer, Word }
 import ./album { AlbumButton }
-import ./exchange { Exchange }
+import ./exchange { Exchange, Words }
 
 pub view Answering(edit answer: Answer) {
   var is_open = false
@@ -38,6 +38,7 @@ view Picker(edit answer: Answer, on.send, on.close) {
         <h2 tabindex="-1" autofocus>"Your answer"</h2>
         <p class="muted">"You have only the words that you caught, and only until dawn."</p>
       </header>
+      <LastTime answer={edit @answer}/>
       <div class="offered" role="group" aria-label="Words to pick from">
         for place, word in @heard key place {
           is_picked = @answer.picks.has(place)
@@ -73,6 +74,30 @@ view Picker(edit answer: Answer, on.send, on.close) {
       </footer>
     </div>
   </dialog.Dialog>
+}
+
+// Nothing here depends on the picks, so it never moves the words below it.
+view LastTime(edit answer: Answer) {
+  letter = keepsakes.letter_on(@answer.night) else return
+  words = letter.words()
+  sayable = @answer.picks_for(words).size
+
+  <div class="last" role="group" aria-label="Last time">
+    <p class="eyebrow">"Last time"</p>
+    <p class="last-words"><Words words={words}/></p>
+    <button on.click={@answer.say_again(words)}>"Say it again"</button>
+    if sayable < words.size {
+      <p class="shortfall muted">
+        if sayable == @answer.words_allowed() {
+          "There’s time for only {sayable} of these words."
+        } else if sayable == 0 {
+          "This flight caught none of these words in the same voice."
+        } else {
+          "This flight caught only {sayable} of these words in the same voice."
+        }
+      </p>
+    }
+  </div>
 }
 
 view WordButton(word: Word, ...button) {
