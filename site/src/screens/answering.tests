@@ -417,3 +417,22 @@ test "a finger can say it again on a phone, and no word moves, even where they s
   tab.tap("Send")
   expect tab.is_visible("Luna replies") and tab.texts(css(".said")) == [words]
 }
+
+test "the longest last answer, from the longest letter, fits a phone" {
+  set_time_limit(120s)
+  tab = open_phone(700)
+
+  // No flight hears more than these 366 words, or leaves time for more than 11.
+  line = "[{List.filled(6, Text(`{"speaker":"luna","text":"moonlight."}`)).join(",")}]"
+  tab.store(
+    :local,
+    "letter-hello",
+    "\{\"night\":\"hello\",\"garden\":1,\"seconds\":0,\"lines\":[{List.filled(61, line).join(",")}],"
+      + "\"picks\":[365,0,1,2,3,4,5,6,7,8,9],\"is_sent\":true}",
+  )
+  fly_and_answer(tab)
+  wait(1s)
+  tab.tap("Say it again")
+  expect tab.count(css(".last span")) == 11 and draft(tab) == "moonlight."
+  expect_in_view(tab, css(".sheet, .last, .last *, .draft *, dialog footer *"), 390.0, 700.0)
+}
