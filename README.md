@@ -70,6 +70,7 @@ The claims are in site/src/rules, in the files named here. These are proved for 
 - **Adding a flight to the bests** keeps the higher of its score and that night's best, so a real best is never lowered or lost. It changes no other night, and nothing at all unless the moth arrived. (`bests`)
 - **An answer is offered just that flight's transcript,** in order, with each word's own speaker, and nothing after dawn. It has that flight's night, garden and time. (`answer`)
 - **Every word of an answer is one that was offered.** None is used more often than it was heard, and there are never more than there was time for. A pick is refused only if it's made already, there's no time left for it, or the answer has gone. (`answer`)
+- **Saying an answer again** picks its words in order, each at the earliest place that's free, and leaves out just those that weren't heard that often from their speaker, or that there's no time for. So it comes back whole if it was all heard and there's time. The earlier picks make no difference. Only the picks change, so nothing is sent. (`answer`)
 - **Sending needs a word, and works once.** After it, picking and taking back change nothing. (`answer`)
 - **The reply comes from whoever has the most words in the answer,** with ties as “Answering” says. (`answer`, `favorite`)
 - **Given who replied on each night, the wedding goes to whoever “Our letters” names above,** and there's none while a night has no reply. (`keepsake`)
@@ -93,12 +94,13 @@ These are only tested:
 - That Back leaves the game. The compiler checks only that the page never asks its router to add a step.
 - That the page saves the flight that was just flown, that two tabs keep each other's bests, and that reading them from storage loses no real one, whatever another night holds.
 - That the page answers the flight that was just flown, and keeps the answer that was just sent. That this changes only its own night's letter is tested on each of the five nights.
+- That “Last time” shows this night's letter, which it reads just as “Our letters” does, that “Say it again” is given those words and does nothing else, and the line about how many can be said.
 - That a real letter is believed and unchanged when it's read back, that two tabs keep each other's letters, and that a damaged one costs nothing else.
 - That a reply's words are its speaker's own for that night, and that the wedding is worked out from the five letters' replies.
 - That the moth is painted inside its square. Tests look for words on its wings through a replay and in close-ups, and for the six names on the last night's map.
 - The controls and what the page shows, including that scent is painted only at the antennae. Page tests read back the words, the figures and samples of the canvas's pixels.
 
-Generated flights are also compared with plain models of the touches, the transcript and the letter. Picking and the wedding have plain models too.
+Generated flights are also compared with plain models of the touches, the transcript and the letter. Picking and the wedding have plain models too, and saying an answer again is compared with picking it by hand.
 
 One rule is checked as each garden is laid out: Luna's first word has to reach a moth that hovers at the start, or another wind is chosen. That it also reaches one that surges is only tested.
 
