@@ -53,34 +53,49 @@ These must always hold:
 
 ## The rules, and what's proved
 
-The claims are in site/src/rules, in the files named here. These are proved for every flight, however it's steered:
+The game moves in *ticks*, 60 to a second. The *transcript* is the words heard on a flight. Each comes from a *whiff*, which is the quarter of a second that begins when a new puff touches an antenna.
 
-- **Every word heard comes from a puff that touched an antenna.** That puff was in the garden's air, and within the antenna's reach, at the moment that's recorded for it, which is its first touch. No puff is within reach at any tick without being felt, and the air leaves out nobody's puff while it lasts. (`touch`, `flight`, `garden`)
-- **The touches that light the antennae are just the real ones,** at every tick and for each antenna. (`flight`)
+The rules below are proved, however the moth is steered. Their claims are in the files named, and all but the page's are in site/src/rules.
+
+### Flying and hearing
+
+- **Every word heard comes from a puff that touched an antenna.** The moment that's recorded for it is that puff's first touch. Every puff that comes within reach at a tick is felt, and none is missing from the air while it lasts. (`touch`, `flight`, `garden`)
+- **Each antenna feels just the puffs that are within its reach,** at every tick. (`flight`)
 - **The transcript keeps the order of the touches.** A word joins it as soon as its whiff or the flight is over, and no sooner. It's never changed or taken back after that. (`hearing`, `flight`)
 - **No puff is read twice,** and one that was drowned out gets no second chance. A puff keeps its id and its word for as long as it lasts, and no other puff in the garden ever has that id. (`hearing`, `plume`, `garden`)
-- **When several scents arrive together, the strongest supplies the word.** A tie goes to the first to touch, or to Luna at the same instant. (`hearing`, `flight`)
-- **Older puffs are fainter and wider.** That holds for any two that one plume has in the air, and no puff ever grows stronger or narrower. The older one also has less *clarity*, which is how boldly its scent and its word are to be painted. (`plume`)
+- **When several scents arrive together, the strongest supplies the word.** “Together” means that they first touch in the same whiff, so a puff that's still there from an earlier one doesn't compete. A tie goes to the first to touch, or to Luna at the same instant. (`hearing`, `flight`)
+- **Older puffs are fainter and wider.** That compares one speaker's puffs, and no puff ever grows stronger or narrower. An older one also has a lower *clarity*, the number that says how boldly to paint it. (`plume`)
 - **No hint is given while Luna's scent is on an antenna,** or for two seconds afterward. “You've lost the thread” means that nothing at all has touched in that time, and “That isn't gold” that something else has. (`hint`)
-- **The letter on arrival has the flight's own transcript,** and breaking it into lines adds, drops and moves no word. Its message is the one that Luna's puffs carry. (`letter`, `garden`)
-- **Each word of her message has its true fate.** A heard word is in the transcript, from her own puff. One that's “drowned out” was never heard, and touched together with a puff at least as strong. One that “never touched you” never came within reach, in any telling. (`letter`)
+
+### The ending and the bests
+
+- **“What you heard” is the flight's own transcript,** and breaking it into lines adds, drops and moves no word. “What she meant” is the message that Luna's puffs carry. (`letter`, `garden`)
+- **Each word of her message is marked truly.** A heard word is in the transcript, from her own puff. One that's “drowned out” was never heard, and touched together with a puff at least as strong. One that “never touched you” never came within reach, however often she said it. (`letter`)
 - **The score counts just what was heard,** as “Playing” says, and is 100% only for her whole message with no stray word. (`letter`)
-- **A new wind** keeps the night, and has a different number, whichever one is drawn. (`garden`)
-- **A night's best is from 0 to 100.** It's the number that was read for that night if that's in the range, and otherwise there's none. (`bests`)
-- **Adding a flight to the bests** keeps the higher of its score and that night's best, so a real best is never lowered or lost. It changes no other night, and nothing at all unless the moth arrived. (`bests`)
-- **An answer is offered just that flight's transcript,** in order, with each word's own speaker, and nothing after dawn. It has that flight's night, garden and time. (`answer`)
+- **A new wind** keeps the night, and has a different garden number. (`garden`)
+- **A night's best is from 0 to 100.** Any other number counts as no best. (`bests`)
+- **Adding a flight to the bests** keeps the higher of its score and that night's best. It changes no other night, and nothing at all unless the moth arrived. (`bests`)
+
+### Answers and letters
+
+- **The words on offer are just that flight's transcript,** in order, each with its own speaker. After dawn there are none. The answer has that flight's night, garden and time. (`answer`)
 - **Every word of an answer is one that was offered.** None is used more often than it was heard, and there are never more than there was time for. A pick is refused only if it's made already, there's no time left for it, or the answer has gone. (`answer`)
-- **Saying an answer again** picks its words in order, each at the earliest place that's free, and leaves out just those that weren't heard that often from their speaker, or that there's no time for. So it comes back whole if it was all heard and there's time. The earlier picks make no difference. Only the picks change, so nothing is sent. (`answer`)
+- **Saying an answer again** replaces the picks with its words, in order, and sends nothing. Where a word is on offer twice, it takes the earlier. A word is left out only if this flight didn't hear it that often from the same speaker, or there's no time for it. (`answer`)
 - **Sending needs a word, and works once.** After it, picking and taking back change nothing. (`answer`)
 - **The reply comes from whoever has the most words in the answer,** with ties as “Answering” says. (`answer`, `favorite`)
-- **Given who replied on each night, the wedding goes to whoever “Our letters” names above,** and there's none while a night has no reply. (`keepsake`)
-- **A letter that's read from storage is believed** just when it's a sent answer of that night, and each word that it heard is in its speaker's part. (`keepsake`)
+- **The wedding goes to whoever replied on the most nights,** with ties as “Our letters” says. There's none until every night has a reply. Collecting the five replies from the letters is only tested. (`keepsake`)
+- **A stored letter that can be read is believed** if it's a sent answer of that night, and every word heard in it is one that its speaker says that night. No other is. (`keepsake`)
 
-Four more are about the page. Nothing on the flying screen asks a plume where its puffs are, except to lay out a garden or to fly in it, so the only scent that it can show has been felt (`screens/flying`, `draw/dark`). Only saving an arrival, the mute button and keeping a letter write to storage, and a letter is kept only when an answer has just been sent (`app`). No puff's word is given a place that overlaps the square kept for the player's moth (`draw/labels`). And however far out the map is zoomed, it looks for plants only in the garden (`draw/foliage`).
+### The page
+
+- **The flying screen looks up where puffs are only to lay out a garden or to fly in one.** That it paints only scent that your moth has felt is tested, and not proved. (`screens/flying`, `draw/dark`)
+- **Only saving an arrival, the mute button and keeping a letter write to storage.** A letter is kept only when an answer has just been sent. What each of them writes, and where, is only tested. (`app`)
+- **A puff's word is written on the map only where a check finds it clear of your moth.** The check itself, and the square that it keeps clear, are only tested. (`draw/labels`)
+- **The map looks for plants only in the garden,** however far out it's zoomed. (`draw/foliage`)
 
 ### Where the proofs stop
 
-They cover calls that return, so they assume that working out the air, the letter, the score and the reply doesn't panic or hang. They're about values, and not about what's drawn from them.
+The proofs assume that working out the air, the letter, the score and the reply doesn't panic or hang. They're about what the game works out, and not about what the page then shows or copies.
 
 These are only tested:
 
@@ -88,17 +103,18 @@ These are only tested:
 - Where the wind puts each puff. Tests follow the puffs of generated gardens by their places, to see that none jumps and that each strays farther as it ages.
 - That the scripts are split into the right words, and that each flower and rival says its own part.
 - The numbers that the claims share with the code, such as a whiff's length, the wait for a hint, the time of dawn and each speaker's strength.
+- When the hint about the far hedge takes the place of the other two.
 - Where the received lines break, which of them is taken as the question, and each speaker's count of words.
 - That Luna can be found by the antennae alone, which a simple pilot does in eight gardens of each night.
 - That the address names the flight, which is a claim that the page's tests check as they run. They also take each way into a flight, and compare its words with those of the garden in the address.
 - That Back leaves the game. The compiler checks only that the page never asks its router to add a step.
 - That the page saves the flight that was just flown, that two tabs keep each other's bests, and that reading them from storage loses no real one, whatever another night holds.
 - That the page answers the flight that was just flown, and keeps the answer that was just sent. That this changes only its own night's letter is tested on each of the five nights.
-- That “Last time” shows this night's letter, which it reads just as “Our letters” does, that “Say it again” is given those words and does nothing else, and the line about how many can be said.
+- That “Last time” shows this night's answer from “Our letters”, and says rightly how many of its words can be said. That the “Say it again” button uses those words, and does nothing else.
 - That a real letter is believed and unchanged when it's read back, that two tabs keep each other's letters, and that a damaged one costs nothing else.
-- That a reply's words are its speaker's own for that night, and that the wedding is worked out from the five letters' replies.
-- That the moth is painted inside its square. Tests look for words on its wings through a replay and in close-ups, and for the six names on the last night's map.
-- The controls and what the page shows, including that scent is painted only at the antennae. Page tests read back the words, the figures and samples of the canvas's pixels.
+- That a reply's words are its speaker's own for that night.
+- That words on the map really miss the moth. Tests look for words on its wings through a replay and in close-ups, and for the six names on the last night's map.
+- The controls, and what the page shows and copies. Page tests read back the words, the figures and samples of the canvas's pixels.
 
 Generated flights are also compared with plain models of the touches, the transcript and the letter. Picking and the wedding have plain models too, and saying an answer again is compared with picking it by hand.
 
@@ -106,7 +122,7 @@ One rule is checked as each garden is laid out: Luna's first word has to reach a
 
 An answer's rules are checked again whenever a stored letter is read, against the words and the time that are stored with it. The flight itself isn't kept, so a letter that's forged to keep all the rules is believed.
 
-Otherwise, the words written on the map were checked only by eye. Of the sound, the tests cover only some pitches, the mute button's setting, and that it's been asked for by the time that the moth takes off. Nobody has listened to it. A browser allows no sound until a finger is lifted, so the first drag after opening a link is silent.
+Apart from the tests above, the words on the map were checked only by eye. Of the sound, the tests cover only some pitches, the mute button's setting, and that it's been asked for by the time that the moth takes off. Nobody has listened to it. A browser allows no sound until a finger is lifted, so the first drag after opening a link is silent.
 
 ## Where the brief was open
 
