@@ -159,6 +159,9 @@ export async function withPhone(use) {
   const profile = mkdtempSync(join(tmpdir(), "phone-"));
   const flags = ["--headless", "--remote-debugging-pipe", `--user-data-dir=${profile}`];
 
+  // With that cache on, simulated touches stop reaching the page once it has changed its address.
+  flags.push("--disable-back-forward-cache");
+
   // Chromium won't start its sandbox as root.
   if (process.getuid() === 0) flags.push("--no-sandbox");
   const chromium = spawn(process.env.CHROME_PATH ?? "chromium", flags, {

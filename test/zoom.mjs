@@ -11,9 +11,59 @@ await withPhone(async (phone) => {
   }
 
   async function zoomOutAt(x, y) {
-    await phone.pinch(x, y, 300, 40);
+    await phone.pinch(x, y, 360, 40);
     assert.equal(await phone.zoom(), 1, `two fingers zoom out at ${x}, ${y}`);
   }
+
+  // However a screen came to be zoomed in, a pinch anywhere on it brings all of it back.
+  const trapped = [];
+  async function tryPinches(screen) {
+    for (const scale of [1.1, 2]) {
+      for (const y of [30, 240, 450, 660]) {
+        await phone.send("Emulation.setPageScaleFactor", { pageScaleFactor: scale });
+        await phone.settle();
+        assert.ok((await phone.zoom()) > 1);
+        await phone.pinch(195, y, 360, 40);
+        if ((await phone.zoom()) !== 1) trapped.push(`${screen}, ${scale} times, at ${y}`);
+      }
+    }
+
+    await phone.send("Emulation.setPageScaleFactor", { pageScaleFactor: 1 });
+  }
+
+  await phone.visit("/?night=hello&garden=1");
+  await phone.fly(route);
+  await tryPinches("the ending");
+  for (const [button, screen] of [
+    ["Answer her", "the answer"],
+    ["Close", "the ending again"],
+    ["All nights", "the title"],
+    ["Our letters", "the letters"],
+  ]) {
+    await phone.tap(button);
+    await tryPinches(screen);
+  }
+
+  await phone.visit("/?night=hello&garden=1");
+  await tryPinches("the start");
+  await phone.fly(route.slice(0, 1));
+  await tryPinches("the flight");
+  await phone.tap("Pause");
+  await tryPinches("the pause");
+  assert.deepEqual(trapped, []);
+
+  // Back at normal size, a drag steers all the way, and a second finger neither zooms nor stops it.
+  await phone.tap("Start over");
+  await phone.touch("touchStart", [150, 500], [200, 500]);
+  for (let i = 1; i <= 6; i++) {
+    await phone.touch("touchMove", [150, 500 - 20 * i], [200 + 20 * i, 500]);
+  }
+
+  await phone.settle();
+  await phone.wait(2.5);
+  assert.equal(await phone.zoom(), 1);
+  assert.deepEqual(await phone.texts("[role=log]"), ["Dearest stranger, I have "]);
+  await phone.touch("touchEnd");
 
   // A flight that's begun from an ending that was zoomed in on.
   await phone.visit("/?night=hello&garden=1");
