@@ -5,13 +5,13 @@ A small game on a 2D canvas. Somewhere upwind in a dark garden, a moth named Lun
 It's written in Stet, whose pages are experimental. It has been tried only in Chromium.
 
     stet run --watch    # serves it on port 8080 (needs Node 22.15 or later)
-    stet test           # the page's tests also need Chromium
+    stet test --scripts # the page's tests and the scripts in test/ also need Chromium
     stet prove
     stet release        # writes the site to site/dist
 
 ## Playing
 
-Choose one of five nights. Hold **↑** to surge, **←** or **→** to cast, and **↓** to drop back. WASD works too, and so does dragging anywhere. **Escape** pauses.
+Choose one of five nights. Hold **↑** to surge, **←** or **→** to cast, and **↓** to drop back. WASD works too, and so does dragging anywhere. **Escape** pauses. Two fingers zoom any screen but a flight at its normal size, so one that's begun while zoomed in can be pinched back out.
 
 Follow the gold. When only one antenna glows, lean that way, and when neither does, cast from side to side. A hint appears after two seconds with no gold. Luna starts again when she reaches her signature, and dawn comes after 90 seconds.
 

@@ -9,6 +9,11 @@ canvas {
   touch-action: none;
 }
 
+/* A zoom outlasts the screen that it was made on, and only a pinch can undo it. */
+.zoomed canvas {
+  touch-action: pinch-zoom;
+}
+
 .flying::before {
   content: "";
   position: absolute;

@@ -16,6 +16,7 @@ import ../rules/hint { hint_for }
 import ../rules/plume { Plume }
 import ../rules/puff { ticks_per_second }
 import ../sound
+import ../zoom
 
 live night = game.flight.garden.night
 live seconds_to_dawn = (dawn_tick - game.flight.tick()).ceil_div(ticks_per_second)
@@ -37,7 +38,7 @@ pub view Flying() {
   // On this screen, even in a pause, the air is only looked at to lay a garden out or to fly in it.
   claim never uses Plume.middle_at except [Garden.new, Flight.new, Flight.step]
 
-  <section class="flying">
+  <section class="flying" class.zoomed={zoom.is_zoomed_in}>
     <canvas
       role="img"
       aria-label="Your moth, in a dark garden"
