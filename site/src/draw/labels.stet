@@ -2,10 +2,13 @@
 import browser
 
 import ../rules/flight { Flight }
+import ../rules/plume { Plume }
 import ../rules/point { Point }
 import ../rules/puff { Puff }
+import ./names { Figure, place_names }
 import ./pen { Color, Pen, serif }
 import ./scene { Scene, night_sky }
+import ./space { Space }
 
 // From farther away than this, words would hide the plumes.
 const least_zoom_for_words = 0.21
@@ -13,26 +16,32 @@ const least_zoom_for_words = 0.21
 // `gap` is how far to the right of `at` it would like to be, or to the left if it's negative.
 data Label { text: Str, at: Point, gap: F64, color: Text }
 
-// The part of the canvas that a label or a figure has taken.
-data Space { center: Point, size: Point }
-
 // `figure_radius` is how large the speakers and the player's moth are drawn, in pixels.
 pub fn draw_labels(scene: Scene, flight: Flight, tick: Int, air: [Puff], figure_radius: F64) {
-  pen = scene.pen
-  var taken = List<Space>()
-
-  pen.font = "600 13px system-ui, sans-serif"
-  for plume in flight.garden.plumes() {
-    at = scene.to_screen(plume.source_at(tick))
-    gap = if plume.slant > 0.0 { -figure_radius } else { figure_radius }
-    color = Color.of(plume.speaker).lighter(12).css()
-    place(pen, Label { text: plume.speaker.title, at, gap, color }, 13.0, edit taken)
-    taken.push(Space { center: at, size: Point(1.5, 1.3) * figure_radius })
+  scene.pen.font = "600 13px system-ui, sans-serif"
+  luna = figure_of(scene, flight.garden.admirer, tick, figure_radius)
+  others = flight.garden.meddlers.map(plume => figure_of(scene, plume, tick, figure_radius))
+  var taken = (others + [luna]).map(figure => figure.space())
+  for name in place_names(luna, others, scene.size) {
+    color = Color.of(name.speaker).lighter(12).css()
+    write_outlined(scene.pen, name.speaker.title, name.space, color)
+    taken.push(name.space)
   }
 
   // This square holds the whole moth, however it leans. Words give way to it, and names don't.
   center = scene.to_screen(flight.moth_at(scene.time).at)
   label_puffs(scene, air, Space { center, size: Point(2.0, 2.0) * figure_radius }, edit taken)
+}
+
+// The pen has to have the names' font.
+fn figure_of(scene: Scene, plume: Plume, tick: Int, radius: F64) -> Figure {
+  Figure {
+    speaker: plume.speaker,
+    at: scene.to_screen(plume.source_at(tick)),
+    radius,
+    side: if plume.slant > 0.0 { -1.0 } else { 1.0 },
+    name_size: Point(scene.pen.measure_text(plume.speaker.title).width + 4.0, 13.0),
+  }
 }
 
 fn label_puffs(scene: Scene, air: [Puff], player: Space, edit taken: List<Space>) {
@@ -74,11 +83,6 @@ fn place(pen: Pen, label: Label, height: F64, edit taken: List<Space>) {
     taken.push(space)
     return
   }
-}
-
-fn Space.overlaps(self, other: Space) -> Bool {
-  (apart, reach) = (@center - other.center, (@size + other.size) / 2.0)
-  apart.x.abs() < reach.x and apart.y.abs() < reach.y
 }
 
 fn write_outlined(pen: Pen, text: Str, space: Space, color: Str) {
