@@ -15,7 +15,9 @@ Choose one of five nights. Hold **↑** to surge, **←** or **→** to cast, an
 
 Follow the gold. When only one antenna glows, lean that way, and when neither does, cast from side to side. A hint appears after two seconds with no gold. Luna starts again when she reaches her signature, and dawn comes after 90 seconds.
 
-Afterward the page shows the real plumes, what you heard and what she meant. You can replay the flight, or pick a word to see the moment when it was heard or drowned out. A puff's word keeps clear of your moth, wherever the replay has it, and is left out if neither side of its puff has room. A speaker's name doesn't move for the moth. **Copy** gives you what you heard, with a link that lets a friend fly in the same wind.
+Afterward the page shows the real plumes, what you heard and what she meant. You can replay the flight, or pick a word to see the moment when it was heard or drowned out. A puff's word keeps clear of your moth, wherever the replay has it, and is left out if neither side of its puff has room. **Copy** gives you what you heard, with a link that lets a friend fly in the same wind.
+
+Whenever Luna is on the map, so is her name. The others are named too, each beside its own speaker, inside the picture and on no other name. One of theirs is left out only if other names have taken all twelve spots around its speaker, which no test has seen on a map as large as the smallest phone's. A name doesn't move for your moth.
 
 “Understood” is the number of her words that you caught, out of all her words plus the stray ones. Your best arrival on each night is kept in the browser. A stored best that isn't a whole number from 0 to 100 counts as no arrival on that night. The other nights keep theirs, and the next arrival replaces it.
 
@@ -91,6 +93,7 @@ The rules below are proved, however the moth is steered. Their claims are in the
 - **The flying screen looks up where puffs are only to lay out a garden or to fly in one.** That it paints only scent that your moth has felt is tested, and not proved. (`screens/flying`, `draw/dark`)
 - **Only saving an arrival, the mute button and keeping a letter write to storage.** A letter is kept only when an answer has just been sent. What each of them writes, and where, is only tested. (`app`)
 - **A puff's word is written on the map only where a check finds it clear of your moth.** The check itself, and the square that it keeps clear, are only tested. (`draw/labels`)
+- **Luna's name is given a place whenever she's in the picture,** and no name's place lies on another's. Anyone else in the picture goes without only if other names have taken every spot around them. Where those spots are, what counts as in the picture or as lying on, and writing the names there are only tested. (`draw/names`)
 - **The map looks for plants only in the garden,** however far out it's zoomed. (`draw/foliage`)
 
 ### Where the proofs stop

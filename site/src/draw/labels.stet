@@ -40,7 +40,7 @@ fn figure_of(scene: Scene, plume: Plume, tick: Int, radius: F64) -> Figure {
     at: scene.to_screen(plume.source_at(tick)),
     radius,
     side: if plume.slant > 0.0 { -1.0 } else { 1.0 },
-    name_size: Point(scene.pen.measure_text(plume.speaker.title).width + 4.0, 13.0),
+    name_size: Point(scene.pen.measure_text(plume.speaker.title).width + 4.0, 16.0),
   }
 }
 

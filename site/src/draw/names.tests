@@ -1,7 +1,6 @@
 import ../rules/flight { Flight }
 import ../rules/garden { Garden }
 import ../rules/night { Night }
-import ../rules/plume { Plume }
 import ./camera { Camera }
 
 // The size of the map in each window, from the smallest phones to a desktop.
@@ -54,11 +53,8 @@ fn expect_all_named(figures: [Figure], canvas: Point) -> List<Name> {
   names
 }
 
-test "the whole garden names everyone, and no name is nearer someone else" (
-  night: Night,
-  seed: Int,
-) {
-  flight = Flight(Garden(night, seed))
+fn expect_whole_garden_named(garden: Garden) {
+  flight = Flight(garden)
   for screen in Screen.all {
     canvas = Point(screen.width, screen.height)
 
@@ -73,6 +69,26 @@ test "the whole garden names everyone, and no name is nearer someone else" (
       }
     }
   }
+}
+
+test "the whole garden names everyone, and no name is nearer someone else" (
+  night: Night,
+  seed: Int,
+) {
+  expect_whole_garden_named(Garden(night, seed))
+}
+
+test "so do gardens where three speakers stand close, or a long name meets the edge" {
+  (night, seed) = each((Night.question, -15), (Night.question, 313), (Night.plan, 533))
+  expect_whole_garden_named(Garden(night, seed))
+}
+
+test "with room for just one name, it's Luna's" {
+  flight = Flight(Garden(:question, 13))
+  canvas = Point(60.0, 20.0)
+  figures = figures_in(flight.garden, 0, Camera.over_all(flight, canvas), canvas)
+  expect figures.all(figure => figure.is_shown(canvas))
+  expect place_names(figures[5], figures[..5], canvas).map(name => name.speaker) == [:luna]
 }
 
 test "a close-up names everyone in it, even at its edges" (night: Night, seed: Int, tick: u16) {
