@@ -1,4 +1,4 @@
-import test_tabs { BrowserTab, becomes_true, css, open_blank_tab, wait }
+import test_tabs { BoundingBox, BrowserTab, becomes_true, css, open_blank_tab, wait }
 
 import ../playing { expect_in_view, fly_route, hold, offered, open_garden, pick, send_answer }
 
@@ -174,10 +174,10 @@ test "the keyboard alone can pick, take back, close and send" {
   expect tab.texts(css("h1")) == ["Night 1 The Hello"]
 }
 
-fn open_phone(height: Int) -> BrowserTab {
+fn open_phone(height: Int, width: Int = 390) -> BrowserTab {
   tab = open_blank_tab()
   tab.add_touch_screen()
-  tab.resize(390, height)
+  tab.resize(width, height)
   tab.visit("/?night=hello&garden=1")
   tab.set_frame_rate(4)
   wait(1s)
@@ -213,6 +213,7 @@ test "a finger can answer on a phone, and no word moves as it picks" {
 }
 
 const my_answer = "I have dreamed about this beautiful forehead"
+const long_answer = "Dearest stranger, moonlight. expires whenever beautiful forehead hopefully,"
 
 fn last_time(tab: BrowserTab) -> List<Text> { tab.texts(css(".last p")) }
 
@@ -386,7 +387,6 @@ fn tab_to(tab: BrowserTab, target: Str) {
 
 test "a finger can say it again on a phone, and no word moves, even where they scroll" {
   set_time_limit(180s)
-  long_answer = "Dearest stranger, moonlight. expires whenever beautiful forehead hopefully,"
   (words, height) = each((my_answer, 700), (long_answer, 600))
   tab = open_phone(height)
   fly_route(tab)
@@ -435,4 +435,58 @@ test "the longest last answer, from the longest letter, fits a phone" {
   tab.tap("Say it again")
   expect tab.count(css(".last span")) == 11 and draft(tab) == "moonlight."
   expect_in_view(tab, css(".sheet, .last, .last *, .draft *, dialog footer *"), 390.0, 700.0)
+}
+
+fn is_inside(box: BoundingBox, frame: BoundingBox) -> Bool {
+  frame.x <= box.x <= frame.x + frame.width - box.width
+    and frame.y <= box.y <= frame.y + frame.height - box.height
+}
+
+// The count, "Close", "Send" and two whole rows of words show, with nothing cutting them off.
+fn expect_ready_to_send(tab: BrowserTab, width: Int, height: Int) {
+  expect_in_view(tab, css("dialog"), F64(width), F64(height))
+  (dialog, list) = (tab.bounding_box(css("dialog")), tab.bounding_box(css(".offered")))
+  controls = tab.bounding_boxes(css("dialog footer > *"))
+  expect controls.size == 3 and controls.all(box => is_inside(box, dialog))
+
+  var rows = List<F64>()
+  for box in tab.bounding_boxes(css(".offered button")) {
+    if is_inside(box, list) and is_inside(box, dialog) and not rows.has(box.y) { rows.push(box.y) }
+  }
+
+  expect rows.size >= 2
+}
+
+test "in a small window, the last answer can be said again, added to and sent" {
+  set_time_limit(180s)
+  (width, height) = each((844, 330), (700, 360), (667, 320), (320, 568))
+  tab = open_phone(height, width: width)
+  fly_route(tab)
+  send_answer(tab, my_answer)
+  tab.visit("/?night=hello&garden=7")
+  fly_and_answer(tab)
+  wait(1s)
+  expect tab.texts(css("dd"))[0] == "54%" and words_left(tab) == "8 more to pick"
+  expect_ready_to_send(tab, width, height)
+  tab.tap("Say it again")
+  expect draft(tab) == "I have dreamed about this beautiful" and words_left(tab) == "2 more to pick"
+  tab.tap(css(".offered button:last-child", text: "Luna."))
+  expect_ready_to_send(tab, width, height)
+  tab.tap("Send")
+  expect tab.is_visible("Luna replies")
+}
+
+test "on a small phone's side, Send stays in view through a first answer" {
+  set_time_limit(120s)
+  tab = open_phone(320, width: 667)
+  fly_and_answer(tab)
+  wait(1s)
+  expect has_no_last_time(tab)
+  expect_ready_to_send(tab, 667, 320)
+  for word in long_answer.split(' ') {
+    tab.tap(offered(tab, word))
+    expect_ready_to_send(tab, 667, 320)
+  }
+
+  expect draft(tab) == long_answer
 }
