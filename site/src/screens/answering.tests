@@ -418,11 +418,8 @@ test "a finger can say it again on a phone, and no word moves, even where they s
   expect tab.is_visible("Luna replies") and tab.texts(css(".said")) == [words]
 }
 
-test "the longest last answer, from the longest letter, fits a phone" {
-  set_time_limit(120s)
-  tab = open_phone(700)
-
-  // No flight hears more than these 366 words, or leaves time for more than 11.
+// No flight hears more than these 366 words, or leaves time for more than 11.
+fn store_longest_letter(tab: BrowserTab) {
   line = "[{List.filled(6, Text(`{"speaker":"luna","text":"moonlight."}`)).join(",")}]"
   tab.store(
     :local,
@@ -430,6 +427,12 @@ test "the longest last answer, from the longest letter, fits a phone" {
     "\{\"night\":\"hello\",\"garden\":1,\"seconds\":0,\"lines\":[{List.filled(61, line).join(",")}],"
       + "\"picks\":[365,0,1,2,3,4,5,6,7,8,9],\"is_sent\":true}",
   )
+}
+
+test "the longest last answer, from the longest letter, fits a phone" {
+  set_time_limit(120s)
+  tab = open_phone(700)
+  store_longest_letter(tab)
   fly_and_answer(tab)
   wait(1s)
   tab.tap("Say it again")
@@ -489,4 +492,28 @@ test "on a small phone's side, Send stays in view through a first answer" {
   }
 
   expect draft(tab) == long_answer
+}
+
+// Windows from the smallest upright and the smallest on its side, growing one way at a time.
+fn windows() -> List<(Int, Int)> {
+  var sizes: List<(Int, Int)> = [(320, 700), (390, 600), (844, 330), (1280, 320), (1280, 800)]
+  for width in 320..667 by 60 { sizes.push((width, 568)) }
+  for height in 320..=600 by 20 { sizes.push((667, height)) }
+  sizes
+}
+
+test "every window has Send and two rows of words in view, whatever is picked or was said last" {
+  set_time_limit(180s)
+  tab = open_phone(700)
+  if each(false, true) { store_longest_letter(tab) }
+  fly_and_answer(tab)
+  wait(1s)
+  for is_picked in [false, true] {
+    if is_picked { pick(tab, long_answer) }
+    for (width, height) in windows() {
+      tab.resize(width, height)
+      tab.scroll_by(css(".offered"), 0.0, -2000.0)
+      expect_ready_to_send(tab, width, height)
+    }
+  }
 }
