@@ -22,12 +22,25 @@
   padding: 0;
 }
 
+/* Where there's too little room, the words on offer scroll, down to two rows, and then last time's
+   words do. */
 .sheet {
-  display: flex;
-  flex-direction: column;
-  gap: 0.8rem;
+  --gap: 0.8rem;
+  --two-rows: 4.85rem;
+  display: grid;
+  grid-template:
+    "header" auto
+    "last" minmax(0, auto)
+    "offered" minmax(var(--two-rows), 1fr)
+    "draft" auto
+    "footer" auto / minmax(0, 1fr);
   max-height: calc(94dvh - 2px);
   padding: clamp(0.8rem, 3vw, 1.4rem);
+}
+
+header {
+  grid-area: header;
+  margin-bottom: var(--gap);
 }
 
 h2 {
@@ -36,10 +49,12 @@ h2 {
 }
 
 .last {
+  grid-area: last;
   display: grid;
-  grid-template-columns: minmax(0, 1fr) auto;
+  grid-template: auto minmax(0, 1fr) / minmax(0, 1fr) auto;
   align-items: center;
   column-gap: 0.6rem;
+  margin-bottom: var(--gap);
   padding-inline-start: 0.7rem;
   border-inline-start: 2px solid var(--gold);
 }
@@ -49,6 +64,8 @@ h2 {
 }
 
 .last-words {
+  max-height: 100%;
+  overflow-y: auto;
   font: 1.05rem / 1.3 var(--font-heading);
 }
 
@@ -58,10 +75,11 @@ h2 {
 }
 
 .offered {
+  grid-area: offered;
   display: flex;
   flex-wrap: wrap;
+  align-content: start;
   gap: 0.35rem;
-  min-height: 3rem;
   margin: -4px;
   padding: 4px;
   overflow-y: auto;
@@ -98,11 +116,12 @@ h2 {
 }
 
 .draft {
+  grid-area: draft;
   display: flex;
-  flex: none;
   flex-wrap: wrap;
   align-content: center;
   min-height: 5.5rem;
+  margin-block: var(--gap);
   padding: 0.4rem 0.8rem;
   border: 1px solid var(--rule);
   border-radius: var(--radius);
@@ -143,6 +162,7 @@ h2 {
 }
 
 footer {
+  grid-area: footer;
   display: flex;
   align-items: center;
   gap: 0.5rem;
@@ -151,4 +171,36 @@ footer {
 footer p {
   margin-inline-end: auto;
   color: var(--soft);
+}
+
+/* On a phone's side, the answer and its buttons go beside the words. */
+@media (max-height: 32rem) and (min-width: 36rem) {
+  .picker {
+    width: min(52rem, 100vw - 1rem);
+  }
+
+  .sheet {
+    --gap: 0.5rem;
+    grid-template:
+      "header header" auto
+      "last draft" minmax(0, auto)
+      "offered draft" minmax(calc(var(--two-rows) / 2), 1fr)
+      "offered footer" auto / minmax(0, 3fr) minmax(16.5rem, 2fr);
+    column-gap: 0.8rem;
+    height: calc(94dvh - 2px);
+    padding: 0.8rem;
+  }
+
+  header {
+    display: flex;
+    align-items: baseline;
+    gap: 0.8rem;
+  }
+
+  .sheet .draft {
+    align-content: safe center;
+    height: auto;
+    margin-top: 0;
+    overflow-y: auto;
+  }
 }
