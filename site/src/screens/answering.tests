@@ -517,3 +517,28 @@ test "every window has Send and two rows of words in view, whatever is picked or
     }
   }
 }
+
+test "on a short phone, a first answer's words are taken back and picked with no word moving" {
+  set_time_limit(120s)
+  tab = open_phone(600)
+  fly_and_answer(tab)
+  wait(1s)
+  for word in long_answer.split(' ') { tab.tap(offered(tab, word)) }
+  tab.scroll_by(css(".offered"), 0.0, 500.0)
+  wait(1s)
+  places = tab.bounding_boxes(css(".offered button"))
+  for word in ["hopefully,", "forehead"] {
+    tab.tap(css(".offered button", text: word))
+    expect tab.bounding_boxes(css(".offered button")) == places
+  }
+
+  expect draft(tab) == "Dearest stranger, moonlight. expires whenever beautiful"
+  expect words_left(tab) == "2 more to pick"
+  for word in ["forehead", "hopefully,"] {
+    wait(1s)
+    tab.tap(css(".offered button", text: word))
+    expect tab.bounding_boxes(css(".offered button")) == places
+  }
+
+  expect draft(tab) == long_answer
+}
