@@ -510,9 +510,10 @@ test "every window has Send and two rows of words in view, whatever is picked or
   wait(1s)
   for is_picked in [false, true] {
     if is_picked { pick(tab, long_answer) }
+    tab.scroll_by(css(".offered"), 0.0, -2000.0)
+    wait(1s)
     for (width, height) in windows() {
       tab.resize(width, height)
-      tab.scroll_by(css(".offered"), 0.0, -2000.0)
       expect_ready_to_send(tab, width, height)
     }
   }
@@ -538,6 +539,42 @@ test "on a short phone, a first answer's words are taken back and picked with no
     wait(1s)
     tab.tap(css(".offered button", text: word))
     expect tab.bounding_boxes(css(".offered button")) == places
+  }
+
+  expect draft(tab) == long_answer
+}
+
+// The list's own box, and where each word is from the first. While these stay the same, no word can
+// move unless the player scrolls.
+fn layout_of_offer(tab: BrowserTab) -> List<BoundingBox> {
+  words = tab.bounding_boxes(css(".offered button"))
+  tab.bounding_boxes(css(".offered"))
+    + words.map(box => BoundingBox { ..box, y: box.y - words[0].y })
+}
+
+test "in every window, the words on offer are laid out the same however long the answer is" {
+  set_time_limit(240s)
+  tab = open_phone(700)
+  if each(false, true) { store_longest_letter(tab) }
+  fly_and_answer(tab)
+  wait(1s)
+  var layouts = Map<(Int, Int), List<BoundingBox>>()
+  for words in [
+    "",
+    "Dearest",
+    "stranger, moonlight. expires whenever",
+    "beautiful forehead hopefully,",
+  ] {
+    if words != "" { pick(tab, words) }
+    for (width, height) in windows() {
+      tab.resize(width, height)
+      layout = layout_of_offer(tab)
+      expect layouts.get_or_insert((width, height), layout) == layout
+
+      // Nor is that done by hiding some of the answer.
+      frame = tab.bounding_box(css(".draft"))
+      expect tab.bounding_boxes(css(".draft > *")).all(box => is_inside(box, frame))
+    }
   }
 
   expect draft(tab) == long_answer
