@@ -29,7 +29,7 @@ From the moment that a night is begun, through its pause and its ending, the add
 
 After an arrival, **Answer her** offers each word that you heard, in order and in its speaker's color. There's no answering after dawn, or with no word heard. Pick words in any order, each once at most. To take one back, press it again, or press it in your answer. There's time for one word for every 8 seconds left (90 less the “Flight” figure), rounded down, but always for one. **Send** needs a word, and is final. If you close without sending, your picks wait until you leave that ending. An arrival counts for a best whether or not you answer.
 
-In any window from 320 by 568 upright, or from 667 by 320 on its side, the count, **Close**, **Send** and two rows of the words on offer are in view without scrolling. In a low window, your answer and its buttons are beside the words. Where room is short, the words on offer scroll, and then so do last time's.
+In any window from 320 by 568 upright, or from 667 by 320 on its side, the count, **Close**, **Send** and two rows of the words on offer are in view without scrolling, and picking or taking back never moves those words. In a low window, your answer and its buttons are beside them. Where room is short, the words on offer scroll, and then so do last time's. So does an answer that's too long for its box.
 
 A word belongs to the speaker whose puff supplied it, and whoever has the most words in your answer replies. A tie goes to Luna if she's in it, and otherwise to whichever of the tied comes first in the answer. Each speaker has a different reply on each night. After sending, **Copy** adds a last line with your answer.
 

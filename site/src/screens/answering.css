@@ -115,14 +115,16 @@ h2 {
   cursor: default;
 }
 
+/* The words on offer may have to scroll, and would slide if this changed size. So its rows share one
+   height. */
 .draft {
   grid-area: draft;
   display: flex;
   flex-wrap: wrap;
-  align-content: center;
-  min-height: 5.5rem;
+  height: 5.5rem;
   margin-block: var(--gap);
   padding: 0.4rem 0.8rem;
+  overflow-y: auto;
   border: 1px solid var(--rule);
   border-radius: var(--radius);
   outline: none;
@@ -131,23 +133,12 @@ h2 {
 
 .draft .word {
   min-width: 1.5rem;
-  padding-inline: 0.2rem;
-  font-size: 1.35rem;
-}
-
-/* With "Last time" above them, the words on offer may have to scroll, and would slide if this
-   changed size. So its rows share one height. */
-.last ~ .draft {
-  align-content: stretch;
-  height: 5.5rem;
-  overflow-y: auto;
-}
-
-.last ~ .draft .word {
   min-height: 1.5rem;
+  padding-inline: 0.2rem;
+  font-size: clamp(1.05rem, 7vw - 0.35rem, 1.35rem);
 }
 
-.last ~ .draft p {
+.draft p {
   align-self: center;
 }
 
@@ -197,10 +188,13 @@ footer p {
     gap: 0.8rem;
   }
 
-  .sheet .draft {
+  .draft {
     align-content: safe center;
     height: auto;
     margin-top: 0;
-    overflow-y: auto;
+  }
+
+  .draft .word {
+    min-height: 1.9rem;
   }
 }
