@@ -211,3 +211,41 @@ test "no word is on the moth in the close-up of a word that's picked" {
     expect_clear_moth(tab, flight, tick, Camera.close_to(flight.trail[tick].moth.at, size))
   }
 }
+
+fn caption(tab: BrowserTab) -> Text { tab.texts(css(".caption")).join("") }
+
+test "a drowned word keeps the close-up of the word that won, until it's pressed again" {
+  set_time_limit(120s)
+  tab = open_garden()
+  fly_route(tab)
+  (forehead, night) = (css(".received .word", text: "forehead"), css(".meant .word", text: "night"))
+  told = "Gerald’s “forehead” (strength 683) touched your right antenna, after 0.8 seconds on the "
+    + "wind. It drowned out Luna’s “night” (strength 676)."
+  for (word, is_shown) in [
+    (forehead, true),
+    (night, true),
+    (night, false),
+    (night, true),
+    (forehead, true),
+  ] {
+    tab.click(word)
+    expect caption(tab) == if is_shown { told } else { "" }
+  }
+}
+
+test "the same word in the other letter keeps its close-up, and brings it back once it's closed" {
+  set_time_limit(120s)
+  tab = open_garden()
+  fly_route(tab)
+  told =
+    "Luna’s “Dearest” (strength 242) touched your right antenna, after 18.8 seconds on the wind."
+  for letter in [".received", ".meant"] {
+    tab.click(css("{letter} .word", text: "Dearest"))
+    expect caption(tab) == told
+  }
+
+  tab.click("Show the whole garden")
+  expect caption(tab) == ""
+  tab.click(css(".meant .word", text: "Dearest"))
+  expect caption(tab) == told
+}
