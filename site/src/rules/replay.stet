@@ -4,7 +4,10 @@ import ./hearing { Whiff }
 // The arrival is shown for this many ticks before the replay starts by itself.
 const opening_pause = 300.0
 
-type State = waiting(ticks_left: F64) | playing | stopped | on_word(Whiff)
+// Where a word is written, in what was heard or in what was meant. Several can share a whiff.
+pub type Place = received(line: Int, word: Int) | meant(line: Int, word: Int)
+
+type State = waiting(ticks_left: F64) | playing | stopped | on_word(Whiff, Place)
 
 // `time` is in ticks, from 0 to `end`.
 pub type Replay { pub readonly time: F64, end: F64, state: State }
@@ -21,7 +24,7 @@ pub fn Replay.new(last_tick: Int, starts_by_itself: Bool) -> Replay {
 pub fn Replay.is_playing(self) -> Bool { @state is :playing }
 
 pub fn Replay.chosen(self) -> Whiff? {
-  if @state is :on_word(whiff) { whiff } else { none }
+  if @state is :on_word(whiff, _) { whiff } else { none }
 }
 
 pub fn Replay.advance(edit self, ticks: F64) {
@@ -31,7 +34,7 @@ pub fn Replay.advance(edit self, ticks: F64) {
       @time = min(@time + ticks, @end)
       if @time == @end { @state = :stopped }
     }
-    :stopped | :on_word(_) => {}
+    :stopped | :on_word(_, _) => {}
   }
 }
 
@@ -46,9 +49,18 @@ pub fn Replay.seek(edit self, tick: Int) {
   @state = :stopped
 }
 
-// Goes to the tick when this word touched. Choosing it a second time lets go of it.
-pub fn Replay.choose(edit self, whiff: Whiff) {
+// Goes to the tick when the word at this place touched, or was drowned out.
+pub fn Replay.choose(edit self, whiff: Whiff, place: Place) {
+  // It shows that word's whiff, unless this is a second press in a row on the very same place.
+  claim if old @is_on(place) {
+    @chosen() is none
+  } else {
+    @is_on(place) and identical(@chosen(), some(whiff))
+  }
+
   was_chosen = @chosen() == whiff
   @seek(whiff.strongest.tick)
-  if not was_chosen { @state = :on_word(whiff) }
+  if not was_chosen { @state = :on_word(whiff, place) }
 }
+
+fn Replay.is_on(self, place: Place) -> Bool { @state is :on_word(_, chosen) and chosen == place }

@@ -28,11 +28,11 @@ test "a chosen word is let go by choosing it again, scrubbing or playing" {
   flight = flown_by_instinct(:hello, 1)
   whiff = flight.transcript()[3]
   var replay = Replay(flight.tick(), true)
-  replay.choose(whiff)
+  replay.choose(whiff, :received(0, 3))
   replay.advance(900.0)
   expect replay.chosen() == whiff and replay.time == F64(whiff.strongest.tick)
   match each(0..3) {
-    0 => replay.choose(whiff)
+    0 => replay.choose(whiff, :received(0, 3))
     1 => replay.seek(0)
     else => replay.toggle()
   }

@@ -2,7 +2,7 @@
 import ../rules/hearing { Whiff }
 import ../rules/letter { Letter, trailing_off }
 import ../rules/night { Script }
-import ../rules/replay { Replay }
+import ../rules/replay { Place, Replay }
 
 pub view Received(letter: Letter, edit replay: Replay) {
   <section class="received">
@@ -18,6 +18,7 @@ pub view Received(letter: Letter, edit replay: Replay) {
           <Word
             text={whiff.word()}
             whiff={whiff}
+            place={:received(i, place)}
             replay={edit @replay}
             class.stray={whiff.speaker().role != :admirer}
             style.color="hsl({whiff.speaker().hue} 90% 80%)"
@@ -44,10 +45,11 @@ pub view Meant(letter: Letter, edit replay: Replay) {
         for place, meant in line key place {
           if place > 0 { " " }
           match meant.fate {
-            :heard(whiff) => <Word text={meant.word} whiff={whiff} replay={edit @replay}/>
+            :heard(whiff) => <Word text={meant.word} whiff={whiff} place={:meant(i, place)} replay={edit @replay}/>
             :drowned(whiff) => <Word
               text={meant.word}
               whiff={whiff}
+              place={:meant(i, place)}
               replay={edit @replay}
               class="drowned"
             />
@@ -60,11 +62,11 @@ pub view Meant(letter: Letter, edit replay: Replay) {
 }
 
 // A word that takes the replay to its whiff.
-view Word(text: Str, whiff: Whiff, edit replay: Replay, ...button) {
+view Word(text: Str, whiff: Whiff, place: Place, edit replay: Replay, ...button) {
   <button
     class="plain word"
     aria-pressed={@replay.chosen() == whiff}
-    on.click={@replay.choose(whiff)}
+    on.click={@replay.choose(whiff, place)}
     ...
   >
     {text}

@@ -249,3 +249,34 @@ test "the same word in the other letter keeps its close-up, and brings it back o
   tab.click(css(".meant .word", text: "Dearest"))
   expect caption(tab) == told
 }
+
+// Every word that can be picked in one of the two letters.
+fn words_in(tab: BrowserTab, letter: Str) -> List<Text> {
+  var words = List<Text>()
+  for line in 1..=tab.count(css("{letter} .line")) {
+    buttons = "{letter} .line:nth-of-type({line}) button"
+    for word in 1..=tab.count(css(buttons)) { words.push(css("{buttons}:nth-of-type({word})")) }
+  }
+
+  words
+}
+
+test "no word closes a close-up that another opened, whether it's the next or shares its moment" {
+  set_time_limit(180s)
+  tab = open_garden()
+  tab.set_reduced_motion(true)
+  fly_route(tab)
+  (received, meant) = (words_in(tab, ".received"), words_in(tab, ".meant"))
+  expect received.size == 31 and meant.size == 29
+  for word in received + meant {
+    tab.click(word)
+    expect tab.attribute(word, "aria-pressed") == "true" and caption(tab) != ""
+  }
+
+  for word in meant {
+    tab.click(word)
+    told = caption(tab)
+    tab.click(css(".received [aria-pressed=true]"))
+    expect caption(tab) == told
+  }
+}
