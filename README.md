@@ -15,7 +15,7 @@ Choose one of five nights. Hold **↑** to surge, **←** or **→** to cast, an
 
 Follow the gold. When only one antenna glows, lean that way, and when neither does, cast from side to side. A hint appears after two seconds with no gold. Luna starts again when she reaches her signature, and dawn comes after 90 seconds.
 
-Afterward the page shows the real plumes, what you heard and what she meant. You can replay the flight, or pick a word to see the moment when it was heard or drowned out. A puff's word keeps clear of your moth, wherever the replay has it, and is left out if neither side of its puff has room. **Copy** gives you what you heard, with a link that lets a friend fly in the same wind.
+Afterward the page shows the real plumes, what you heard and what she meant. You can replay the flight, or pick a word to see the moment when it was heard or drowned out. Only a second press in a row on that very word, in the same place, closes its close-up. A puff's word keeps clear of your moth, wherever the replay has it, and is left out if neither side of its puff has room. **Copy** gives you what you heard, with a link that lets a friend fly in the same wind.
 
 Whenever Luna is on the map, so is her name. The others are named too, each beside its own speaker, inside the picture and on no other name. One of theirs is left out only if other names have taken all twelve spots around its speaker, which no test has seen on a map as large as the smallest phone's. A name doesn't move for your moth.
 
@@ -76,6 +76,7 @@ The rules below are proved, however the moth is steered. Their claims are in the
 - **“What you heard” is the flight's own transcript,** and breaking it into lines adds, drops and moves no word. “What she meant” is the message that Luna's puffs carry. (`letter`, `garden`)
 - **Each word of her message is marked truly.** A heard word is in the transcript, from her own puff. One that's “drowned out” was never heard, and touched together with a puff at least as strong. One that “never touched you” never came within reach, however often she said it. (`letter`)
 - **The score counts just what was heard,** as “Playing” says, and is 100% only for her whole message with no stray word. (`letter`)
+- **Picking a word chooses its whiff,** even if that's the one already chosen, unless it's a second press in a row on the same place. That each word on the page has its own place, and that the map then shows that moment, are only tested. (`replay`)
 - **A new wind** keeps the night, and has a different garden number. (`garden`)
 - **A night's best is from 0 to 100.** Any other number counts as no best. (`bests`)
 - **Adding a flight to the bests** keeps the higher of its score and that night's best. It changes no other night, and nothing at all unless the moth arrived. (`bests`)

@@ -58,7 +58,7 @@ pub fn Replay.choose(edit self, whiff: Whiff, place: Place) {
     @is_on(place) and identical(@chosen(), some(whiff))
   }
 
-  was_chosen = @chosen() == whiff
+  was_chosen = @is_on(place)
   @seek(whiff.strongest.tick)
   if not was_chosen { @state = :on_word(whiff, place) }
 }
