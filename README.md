@@ -2,12 +2,12 @@
 
 A small game on a 2D canvas. Somewhere upwind in a dark garden, a moth named Luna is saying something, one puff of scent to a word. You fly up her plume, and see scent only where it brushes your antennae. Flowers and rival suitors are talking too, so what you hear may be “Will you share this beautiful forehead with…”
 
-It's written in Stet, whose pages are experimental. It has been tried only in Chromium.
+It's written in Stet, whose pages are experimental. It has been tried only in Chromium, where touch was simulated. High-contrast themes aren't supported.
 
-    stet run --watch    # serves it on port 8080 (needs Node 22.15 or later)
-    stet test --scripts # the page's tests and the scripts in test/ also need Chromium
+    stet run --watch       # serves it on port 8080 (needs Node 22.15 or later)
+    stet test --scripts    # the page's tests and the scripts in test/ also need Chromium
     stet prove
-    stet release        # writes the site to site/dist
+    stet release           # writes the site to site/dist
 
 ## Playing
 
@@ -15,7 +15,7 @@ Choose one of five nights. Hold **↑** to surge, **←** or **→** to cast, an
 
 Follow the gold. When only one antenna glows, lean that way, and when neither does, cast from side to side. A hint appears after two seconds with no gold. Luna starts again when she reaches her signature, and dawn comes after 90 seconds.
 
-Afterward the page shows the real plumes, what you heard and what she meant. You can replay the flight, or pick a word to see the moment when it was heard or drowned out. Only a second press in a row on that very word, in the same place, closes its close-up. A puff's word keeps clear of your moth, wherever the replay has it, and is left out if neither side of its puff has room. **Copy** gives you what you heard, with a link that lets a friend fly in the same wind.
+Afterward the page shows the real plumes, what you heard and what she meant. You can replay the flight, or pick a word to see the moment when it was heard or drowned out. Only a second press in a row on that very word, in the same place, closes its close-up. On a phone, a long caption can cover the moth and what's near it. A puff's word keeps clear of your moth, wherever the replay has it, and is left out if neither side of its puff has room. **Copy** gives you what you heard, with a link that lets a friend fly in the same wind.
 
 Whenever Luna is on the map, so is her name. The others are named too, each beside its own speaker, inside the picture and on no other name. One of theirs is left out only if other names have taken all twelve spots around its speaker, which no test has seen on a map as large as the smallest phone's. A name doesn't move for your moth.
 
@@ -37,7 +37,7 @@ A word belongs to the speaker whose puff supplied it, and whoever has the most w
 
 If the night has a letter in “Our letters”, from any garden, **Answer her** shows its answer under “Last time”. **Say it again** picks those words in their order, in place of whatever was picked, and takes the earlier one where a word is on offer twice. They're ordinary picks, and nothing is sent. Until it's pressed, a new flight's answer is empty.
 
-It can pick only what you could pick by hand. It skips a word that this flight didn't hear from the same speaker, or didn't hear that many times, and it stops when there's no time for more. That may leave nothing picked. “Last time” still shows the whole answer, with a line that says how many of its words can be said.
+It can pick only what you could pick by hand. It skips a word that this flight didn't hear from the same speaker, or didn't hear that many times, and it stops when there's no time for more. That may leave nothing picked, and a shortened answer is sent like any other, without asking. “Last time” still shows the whole answer, with a line that says how many of its words can be said.
 
 ### Our letters
 
@@ -120,6 +120,9 @@ These are only tested:
 - That a real letter is believed and unchanged when it's read back, that two tabs keep each other's letters, and that a damaged one costs nothing else.
 - That a reply's words are its speaker's own for that night.
 - That words on the map really miss the moth. Tests look for words on its wings through a replay and in close-ups, and for the six names on the last night's map.
+- That every name is beside its own speaker and inside the picture, which is tried in generated gardens on five sizes of map, whole and in close-ups. A script reads back the names that two gardens really show, one of them all through its replay.
+- That “Send” and two rows of words are in view, and that picking doesn't move the words on offer. Both are tried in 26 windows, with and without “Last time”.
+- That a pinch zooms out of every screen, and that a second finger doesn't disturb a flight at its normal size. A script tries those on the built site.
 - The controls, and what the page shows and copies. Page tests read back the words, the figures and samples of the canvas's pixels.
 
 Generated flights are also compared with plain models of the touches, the transcript and the letter. Picking and the wedding have plain models too, and saying an answer again is compared with picking it by hand.
@@ -128,11 +131,10 @@ One rule is checked as each garden is laid out: Luna's first word has to reach a
 
 An answer's rules are checked again whenever a stored letter is read, against the words and the time that are stored with it. The flight itself isn't kept, so a letter that's forged to keep all the rules is believed.
 
-Apart from the tests above, the words on the map were checked only by eye. Of the sound, the tests cover only some pitches, the mute button's setting, and that it's been asked for by the time that the moth takes off. Nobody has listened to it. A browser allows no sound until a finger is lifted, so the first drag after opening a link is silent.
+Apart from the tests above, the puffs' words on the map were checked only by eye. Of the sound, the tests cover only some pitches, the mute button's setting, and that it's been asked for by the time that the moth takes off. Nobody has listened to it. A browser allows no sound until a finger is lifted, so the first drag after opening a link is silent.
 
 ## Where the brief was open
 
-- **For the owner:** “Say it again” was asked to fill in the last answer from any garden, but an answer may have only this flight's words, and only as many as there's time for. That rule wins, so the answer can come back shorter. Lavender's “have” doesn't stand in for Luna's, since it would count toward a reply from Lavender. Should it?
 - “Together” means first touching either antenna within the same *whiff*, which is the quarter of a second that begins when a new puff touches. Strength is taken at each puff's first touch.
 - A tie goes to the puff that touched first, or to Luna if they touched at the same instant.
 - Only puffs that first touch in the same whiff have arrived together. One that has had its turn still lights an antenna, but drowns out nothing.
@@ -149,5 +151,6 @@ Apart from the tests above, the words on the map were checked only by eye. Of th
 - site/src/rules has the game, with no vars or views. The air is a function of the time alone, which is why any moment can be shown again. What everyone says and replies is in `scripts.stet`.
 - site/src/draw paints the canvas. `dark.stet` is what the moth sees, and `lit.stet` is what's really there.
 - site/src/screens has the views, and `game.stet` has the flight that's under way, and keeps the address in step with it. `records.stet` stores the bests, and `keepsakes.stet` the letters.
+- test has scripts that drive the built site in Chromium, for what a page test can't do: keep a zoom from one screen to the next, and read the text on a canvas.
 
 The page uses Stet's look, icons, dialog and toasts. It leaves out widgets/shortcuts, which hears presses and not held keys, and extra/zoomable, since the map redraws itself at each scale and moves to the word that you pick. An answer is picked with plain buttons and not with combobox's MultiSelect, which is for typing, and hides its options in a list that drops each one as it's chosen. Nor does it use widgets/list_keys, since Tab reaches each word, as it does in “What you heard”.
