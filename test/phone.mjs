@@ -166,7 +166,7 @@ export async function withPhone(use) {
   if (process.getuid() === 0) flags.push("--no-sandbox");
   const chromium = spawn(process.env.CHROME_PATH ?? "chromium", flags, {
     stdio: ["ignore", "ignore", "ignore", "pipe", "pipe"],
-    timeout: 240_000,
+    timeout: 540_000,
   });
   const call = connect(chromium);
   const closed = once(chromium, "close");

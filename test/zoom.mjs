@@ -65,6 +65,18 @@ await withPhone(async (phone) => {
   assert.deepEqual(await phone.texts("[role=log]"), ["Dearest stranger, I have "]);
   await phone.touch("touchEnd");
 
+  // One finger still steers while it's zoomed in.
+  await phone.visit("/?night=hello&garden=1");
+  await phone.send("Emulation.setPageScaleFactor", { pageScaleFactor: 2 });
+  await phone.settle();
+  await phone.touch("touchStart", [150, 500]);
+  for (let i = 1; i <= 6; i++) await phone.touch("touchMove", [150, 500 - 40 * i]);
+  await phone.settle();
+  await phone.wait(2.5);
+  assert.deepEqual(await phone.texts("[role=log]"), ["Dearest stranger, I have "]);
+  await phone.touch("touchEnd");
+  await zoomOutAt(195, 350);
+
   // A flight that's begun from an ending that was zoomed in on.
   await phone.visit("/?night=hello&garden=1");
   await phone.fly(route);
