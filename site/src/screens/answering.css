@@ -115,8 +115,8 @@ h2 {
   cursor: default;
 }
 
-/* The words on offer may have to scroll, and would slide if this changed size. So its rows share one
-   height. */
+/* The words on offer may have to scroll, and would slide if this changed size. So its rows share
+   one height. */
 .draft {
   grid-area: draft;
   display: flex;
@@ -164,7 +164,8 @@ footer p {
   color: var(--soft);
 }
 
-/* On a phone's side, the answer and its buttons go beside the words. */
+/* On a phone's side, the answer and its buttons go beside the words, which take the footer's row
+   for their second. */
 @media (max-height: 32rem) and (min-width: 36rem) {
   .picker {
     width: min(52rem, 100vw - 1rem);

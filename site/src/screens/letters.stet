@@ -45,7 +45,12 @@ pub view Meant(letter: Letter, edit replay: Replay) {
         for place, meant in line key place {
           if place > 0 { " " }
           match meant.fate {
-            :heard(whiff) => <Word text={meant.word} whiff={whiff} place={:meant(i, place)} replay={edit @replay}/>
+            :heard(whiff) => <Word
+              text={meant.word}
+              whiff={whiff}
+              place={:meant(i, place)}
+              replay={edit @replay}
+            />
             :drowned(whiff) => <Word
               text={meant.word}
               whiff={whiff}
