@@ -19,7 +19,7 @@ Afterward the page shows the real plumes, what you heard and what she meant. You
 
 Whenever Luna is on the map, so is her name. The others are named too, each beside its own speaker, inside the picture and on no other name. One of theirs is left out only if other names have taken all twelve spots around its speaker, which no test has seen on a map as large as the smallest phone's. A name doesn't move for your moth.
 
-“Understood” is the number of her words that you caught, out of all her words plus the stray ones. Your best arrival on each night is kept in the browser. A stored best that isn't a whole number from 0 to 100 counts as no arrival on that night. The other nights keep theirs, and the next arrival replaces it.
+“Understood” is the number of her words that you caught, out of all her words plus the stray ones. Your best arrival on each night is kept in the browser. A stored best that isn't a whole number from 0 to 100 counts as no arrival on that night. The other nights keep theirs, and the next arrival replaces it. The bests are stored together, so if that text is cut short, all of them are lost.
 
 **Start over** and **Fly again** begin the same night in the same garden, so the same steering gives the same words. **New wind**, beside each of them, begins the same night in a garden with a different number. **Next night**, and choosing a night on the title, draw a new garden.
 
@@ -29,7 +29,7 @@ From the moment that a night is begun, through its pause and its ending, the add
 
 After an arrival, **Answer her** offers each word that you heard, in order and in its speaker's color. There's no answering after dawn, or with no word heard. Pick words in any order, each once at most. To take one back, press it again, or press it in your answer. There's time for one word for every 8 seconds left (90 less the “Flight” figure), rounded down, but always for one. **Send** needs a word, and is final. If you close without sending, your picks wait until you leave that ending. An arrival counts for a best whether or not you answer.
 
-In any window from 320 by 568 upright, or from 667 by 320 on its side, the count, **Close**, **Send** and two rows of the words on offer are in view without scrolling, and picking or taking back never moves those words. In a low window, your answer and its buttons are beside them. Where room is short, the words on offer scroll, and then so do last time's. So does an answer that's too long for its box.
+In any window from 320 by 568 upright, or from 667 by 320 on its side, the count, **Close**, **Send** and two rows of the words on offer are in view without scrolling, and picking or taking back never moves those words. In a low window, your answer and its buttons are beside them. Where room is short, the words on offer scroll, and then so do last time's. So does an answer that's too long for its box. At 320 by 568 and 667 by 320, the ending has to be scrolled to reach **Answer her**.
 
 A word belongs to the speaker whose puff supplied it, and whoever has the most words in your answer replies. A tie goes to Luna if she's in it, and otherwise to whichever of the tied comes first in the answer. Each speaker has a different reply on each night. After sending, **Copy** adds a last line with your answer.
 
