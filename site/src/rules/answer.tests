@@ -1,6 +1,6 @@
 import ../playing { route_flight }
-import ./flying { flown_straight }
 import ./moth { Steering }
+import ./outings { flown_straight }
 
 // An answer with nothing picked, to a flight that heard the words "0" to "11".
 fn answer_after(seconds: Int) -> Answer {

@@ -1,5 +1,5 @@
-import ./flying { flown_straight }
 import ./moth { Steering }
+import ./outings { flown_straight }
 
 test "a worse flight doesn't replace a better one" {
   var bests = Bests {}

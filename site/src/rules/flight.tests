@@ -1,10 +1,10 @@
-import ./flying { Outing, flown_by_instinct, flown_straight }
 import ./garden { dead_heat }
 import ./instinct { Instinct }
 import ./moth { Antenna }
 import ./night { Night }
-import ./puff { Puff, PuffId }
+import ./outings { Outing, flown_by_instinct, flown_straight }
 import ./point { Point }
+import ./puff { Puff, PuffId }
 
 // Works the transcript out again from the moth's path, without the code that finds or hears
 // touches.

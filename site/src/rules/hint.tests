@@ -1,6 +1,6 @@
-import ./flying { flown_straight }
 import ./garden { Garden }
 import ./moth { Steering }
+import ./outings { flown_straight }
 
 fn hovering_in(garden: Garden) -> Hint? {
   var flight = Flight(garden)

@@ -1,6 +1,6 @@
 import json
 
-import ./flying { Outing }
+import ./outings { Outing }
 
 // A letter of The Poem as it's stored, from a flight that left time for two words.
 const stored =

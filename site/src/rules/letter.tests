@@ -1,19 +1,11 @@
-import ./flying { Outing }
-import ./puff { PuffId }
+import ./hearing { hearing_of }
+import ./outings { Outing }
+import ./touch { touch_of }
 
 // Its words have the places 0 1, 2 3 4 and 5.
 const message: List<List<Text>> = [["Hello", "you."], ["Will", "you", "dance?"], ["Luna."]]
 
-fn said(speaker: Speaker, number: Int, word: Str, tick: Int, strength: Int = 100) -> Touch {
-  puff = Puff { id: PuffId { speaker, number }, word, age: 0, strength, knots: [], radius: 1.0 }
-  Touch { puff, side: :left, tick }
-}
-
-fn letter_of(touches: [Touch]) -> Letter {
-  var hearing = Hearing()
-  for touch in touches { hearing.feel(touch) }
-  Letter { message, hearing }
-}
+fn letter_of(touches: [Touch]) -> Letter { Letter { message, hearing: hearing_of(touches) } }
 
 fn text_of(line: [Whiff]) -> Text { line.map(whiff => Text(whiff.word())).join(" ") }
 
@@ -27,11 +19,11 @@ fn marked(meant: MeantWord) -> Text {
 
 fn muddled() -> Letter {
   letter_of([
-    said(:luna, 1, "you.", 0),
-    said(:luna, 2, "Will", 40),
-    said(:gerald, 3, "you", 80),
-    said(:luna, 4, "dance?", 120),
-    said(:gerald, 4, "flex?", 125, strength: 200),
+    touch_of(:luna, 1, 0, word: "you."),
+    touch_of(:luna, 2, 40, word: "Will"),
+    touch_of(:gerald, 3, 80, word: "you"),
+    touch_of(:luna, 4, 120, word: "dance?"),
+    touch_of(:gerald, 4, 125, strength: 200, word: "flex?"),
   ])
 }
 
@@ -51,10 +43,10 @@ test "a meant word is heard, drowned or missed, and a rival's same word doesn't 
 
 test "a second telling starts new lines and fills gaps, but no word counts twice" {
   letter = letter_of([
-    said(:luna, 2, "Will", 0),
-    said(:luna, 3, "you", 40),
-    said(:luna, 6, "Hello", 80),
-    said(:luna, 8, "Will", 120),
+    touch_of(:luna, 2, 0, word: "Will"),
+    touch_of(:luna, 3, 40, word: "you"),
+    touch_of(:luna, 6, 80, word: "Hello"),
+    touch_of(:luna, 8, 120, word: "Will"),
   ])
   expect letter.received_lines().map(text_of) == ["Will you", "Hello", "Will"]
   expect text_of(letter.received_question()) == "Will you"
@@ -68,8 +60,11 @@ test "understanding rounds down, so one missed or stray word isn't perfect" {
 }
 
 test "a late word from an earlier line stays where it was heard" {
-  letter =
-    letter_of([said(:luna, 2, "Will", 0), said(:rose, 1, "me.", 20), said(:luna, 3, "you", 40)])
+  letter = letter_of([
+    touch_of(:luna, 2, 0, word: "Will"),
+    touch_of(:rose, 1, 20, word: "me."),
+    touch_of(:luna, 3, 40, word: "you"),
+  ])
   expect letter.received_lines().map(text_of) == ["Will me. you"]
 }
 
@@ -80,29 +75,32 @@ test "with nothing heard, there are no lines, no question and no score" {
 }
 
 test "a line whose end was missed trails off" {
-  letter = letter_of([said(:luna, 0, "Hello", 0), said(:luna, 4, "dance?", 40)])
+  letter = letter_of([touch_of(:luna, 0, 0, word: "Hello"), touch_of(:luna, 4, 40, word: "dance?")])
   expect letter.received_lines().map(line_text) == ["Hello…", "dance?"]
-  expect line_text(letter_of([said(:tiger, 1, "aisle!", 0)]).transcript()) == "aisle!"
+  expect line_text(letter_of([touch_of(:tiger, 1, 0, word: "aisle!")]).transcript()) == "aisle!"
 }
 
 test "a word that's drowned out once and heard once counts as heard, in either order" {
   (drowned, heard) = each((0, 6), (6, 0))
   touches = [
-    said(:luna, drowned, "Hello", 10 * drowned),
-    said(:rose, drowned, "Prune", 10 * drowned + 1, strength: 200),
-    said(:luna, heard, "Hello", 10 * heard),
+    touch_of(:luna, drowned, 10 * drowned, word: "Hello"),
+    touch_of(:rose, drowned, 10 * drowned + 1, strength: 200, word: "Prune"),
+    touch_of(:luna, heard, 10 * heard, word: "Hello"),
   ]
   expect marked(letter_of(touches.sorted_by(it => it.tick)).meant_lines()[0][0]) == "Hello"
 }
 
 test "Luna can drown out a word of her own, which isn't a stray" {
-  letter = letter_of([said(:luna, 0, "Hello", 0), said(:luna, 1, "you.", 14, strength: 101)])
+  letter = letter_of([
+    touch_of(:luna, 0, 0, word: "Hello"),
+    touch_of(:luna, 1, 14, strength: 101, word: "you."),
+  ])
   expect letter.meant_lines()[0].map(marked) == ["(Hello under you.)", "you."]
   expect letter.score() == Score { caught: 1, total: 6, strays: 0 }
 }
 
 test "of two askings of the question that are as full, the later is answered" {
-  letter = letter_of([said(:luna, 2, "Will", 0), said(:gerald, 8, "Shall", 40)])
+  letter = letter_of([touch_of(:luna, 2, 0, word: "Will"), touch_of(:gerald, 8, 40, word: "Shall")])
   expect text_of(letter.received_question()) == "Shall"
 }
 

@@ -1,4 +1,4 @@
-import ./flying { flown_by_instinct }
+import ./outings { flown_by_instinct }
 
 test "a replay shows the arrival, plays once by itself, and stops at the end" {
   var replay = Replay(100, true)

@@ -1,5 +1,23 @@
 import ./point { Point }
 import ./puff { PuffId }
+import ./speaker { Speaker }
+
+// A touch for other tests to hear, by a speaker's puff with this number.
+pub fn touch_of(
+  speaker: Speaker,
+  number: Int,
+  tick: Int,
+  strength: Int = 100,
+  word: Str? = none,
+) -> Touch {
+  id = PuffId { speaker, number }
+  text = word else "{speaker.name}{number}"
+  Touch {
+    puff: Puff { id, word: text, age: 0, strength, knots: [], radius: 1.0 },
+    side: :both,
+    tick,
+  }
+}
 
 // The moth's antennae are at (-21, -27) and (21, -27), and reach for 11.
 fn sides_touched(at: Point, radius: F64) -> List<Side> {
