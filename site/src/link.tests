@@ -1,8 +1,6 @@
 import test_tabs { BrowserTab, css, open_tab, role, wait }
 
-import ./playing { fly_route, open_garden, send_answer }
-import ./rules/flight { Flight }
-import ./rules/moth { Steering }
+import ./playing { flight_along, fly_route, hold, open_garden, send_answer }
 
 with test_tabs
 
@@ -21,12 +19,6 @@ fn garden_in_address(tab: BrowserTab, night: Night) -> Int {
   address = tab.address()
   address.strip_prefix("/?night={night.name}&garden=")?.to_int()
     else panic("{address} names no garden of {night.title}")
-}
-
-fn surge(tab: BrowserTab, time: Duration) {
-  tab.key_down("up")
-  wait(time)
-  tab.key_up("up")
 }
 
 test "Fly again has the same wind, so the same keys give the same letter" {
@@ -48,7 +40,7 @@ test "Start over has the same wind, and the address is the link throughout" {
   always(
     () => tab.address() == hello_link,
     () => {
-      surge(tab, 2s)
+      hold(tab, "up", 2s)
       tab.click("Pause")
       tab.click("Start over")
       expect_waiting(tab, :hello)
@@ -82,7 +74,7 @@ test "a chosen night has the address that Copy gives, and adds no step to the hi
   tab.set_frame_rate(4)
   tab.click(css(".night", showing: "The Plan"))
   garden = garden_in_address(tab, :plan)
-  surge(tab, 3s)
+  hold(tab, "up", 3s)
   wait(88s)
   tab.click("Copy")
   expect garden_in_address(tab, :plan) == garden
@@ -93,9 +85,7 @@ test "a chosen night has the address that Copy gives, and adds no step to the hi
 
 // The words of ten seconds' surge, worked out without the page.
 fn words_of_surge(garden: Garden) -> List<Text> {
-  var flight = Flight(garden)
-  for _ in 0..600 { flight.step(Steering { surge: 1.0 }) }
-  flight.transcript().map(whiff => Text(whiff.word()))
+  flight_along(garden, [("up", 10s)]).transcript().map(whiff => Text(whiff.word()))
 }
 
 // The ways to leave a flight in the link's garden, and the screens that offer them.
@@ -117,12 +107,12 @@ table Way  | screen: Screen | button: Str      | night: Night | keeps_wind: Bool
 fn reach(tab: BrowserTab, screen: Screen) {
   match screen {
     :pause => {
-      surge(tab, 2s)
+      hold(tab, "up", 2s)
       tab.click("Pause")
     }
     :arrival => fly_route(tab)
     :dawn => {
-      surge(tab, 1s)
+      hold(tab, "up", 1s)
       wait(90s)
     }
     :letters => {
@@ -152,7 +142,7 @@ test "however a flight is begun, it has the words of the garden that the address
 
     if attempt == 2 { tab.reload() }
     expect_waiting(tab, way.night)
-    surge(tab, 10s)
+    hold(tab, "up", 10s)
     expect tab.texts(css("[role=log] span")) == words_of_surge(Garden(way.night, garden))
     expect garden_in_address(tab, way.night) == garden
   }

@@ -1,52 +1,73 @@
 // Helpers for the page's tests.
-import test_tabs { BrowserTab, css, open_tab, wait }
+import json
+import test_tabs { BrowserTab, css, open_blank_tab, wait }
 
 import ./rules/flight { Flight }
 import ./rules/garden { Garden }
 import ./rules/moth { Steering }
 import ./rules/night { Night }
 
-// Opens a night's garden number 1. Few frames make a long flight quick to test.
-pub fn open_garden(night: Night = :hello) -> BrowserTab {
-  tab = open_tab("/?night={night.name}&garden=1")
+// Follows the link to a garden. Few frames make a long flight quick to test.
+pub fn visit_garden(tab: BrowserTab, night: Night = :hello, garden: Int = 1) {
+  tab.visit("/?night={night.name}&garden={garden}")
   tab.set_frame_rate(4)
   wait(1s)
+}
+
+pub fn open_garden(night: Night = :hello, garden: Int = 1) -> BrowserTab {
+  tab = open_blank_tab()
+  visit_garden(tab, night: night, garden: garden)
   tab
 }
 
-// A clumsy way to the admirer in that garden. It surges all the way, and each leg has its seconds
-// and whether it also casts to the right.
-const route = [(13, false), (1, true), (4, false), (1, true), (4, false)]
-
-pub fn fly_route(tab: BrowserTab) {
-  tab.key_down("up")
-  for (seconds, is_casting) in route {
-    if is_casting { tab.key_down("right") }
-    wait(1s * seconds)
-    if is_casting { tab.key_up("right") }
-  }
-
-  tab.key_up("up")
+pub fn open_on_phone(width: Int, height: Int) -> BrowserTab {
+  tab = open_blank_tab()
+  tab.add_touch_screen()
+  tab.resize(width, height)
+  visit_garden(tab)
+  tab
 }
 
-// The same flight on the first night, made without the page.
-pub fn route_flight() -> Flight {
-  var flight = Flight(Garden(:hello, 1))
-  for (seconds, is_casting) in route {
-    steering = Steering { cast: if is_casting { 1.0 } else { 0.0 }, surge: 1.0 }
-    for _ in 0..60 * seconds { flight.step(steering) }
+// `keys` has their names, with spaces between.
+pub fn hold(tab: BrowserTab, keys: Str, time: Duration) {
+  for key in keys.words() { tab.key_down(key) }
+  wait(time)
+  for key in keys.words() { tab.key_up(key) }
+}
+
+// A part of a flight: the arrow keys that are held, and for how long.
+pub type Leg = (Text, Duration)
+
+pub fn fly(tab: BrowserTab, legs: [Leg]) {
+  for (keys, time) in legs { hold(tab, keys, time) }
+}
+
+// The same flight, made without the page.
+pub fn flight_along(garden: Garden, legs: [Leg]) -> Flight {
+  var flight = Flight(garden)
+  for (keys, time) in legs {
+    steering = Steering { cast: push(keys, "right", "left"), surge: push(keys, "up", "down") }
+    for _ in 0..60 * time.ms() / 1000 { flight.step(steering) }
   }
 
   flight
 }
 
-// Each match is wholly inside a window of this size, with nothing spilling out of it.
-pub fn expect_in_view(tab: BrowserTab, target: Str, width: F64, height: F64) {
-  for box in tab.bounding_boxes(target) {
-    expect 0.0 <= box.x <= width - box.width and 0.0 <= box.y <= height - box.height
-  }
+fn push(keys: Str, toward: Str, away: Str) -> F64 {
+  if keys.contains(toward) { 1.0 } else if keys.contains(away) { -1.0 } else { 0.0 }
+}
 
-  expect not tab.overflows_horizontally(target)
+// A clumsy way to Luna in The Hello's garden 1.
+const route: List<Leg> = [("up", 13s), ("up right", 1s), ("up", 4s), ("up right", 1s), ("up", 4s)]
+
+pub fn fly_route(tab: BrowserTab) { fly(tab, route) }
+
+pub fn route_flight() -> Flight { flight_along(Garden(:hello, 1), route) }
+
+// Flies the route, but hovers a second into its last leg, just short of Luna.
+pub fn linger(tab: BrowserTab, time: Duration) {
+  fly(tab, route[..route.size - 1])
+  fly(tab, [("up", 1s), ("", time), ("up", 3s)])
 }
 
 // Picks each of these words, taking the first that's still on offer.
@@ -69,8 +90,31 @@ pub fn send_answer(tab: BrowserTab, words: Str) {
   tab.click("Send")
 }
 
-pub fn hold(tab: BrowserTab, key: Str, time: Duration) {
-  tab.key_down(key)
-  wait(time)
-  tab.key_up(key)
+// A whiff lasts a quarter of a second, so no flight hears more than these 366 words. Each is
+// Luna's `word`.
+pub fn store_longest_letter(
+  tab: BrowserTab,
+  night: Night,
+  word: Str,
+  picks: List<Int>,
+  seconds: Int = 0,
+  garden: Int = 1,
+) {
+  line = List.filled(6, "\{\"speaker\":\"luna\",\"text\":\"{word}\"}").join(",")
+  lines = List.filled(61, "[{line}]").join(",")
+  tab.store(
+    :local,
+    "letter-{night.name}",
+    "\{\"night\":\"{night.name}\",\"garden\":{garden},\"seconds\":{seconds},\"lines\":[{lines}],"
+      + "\"picks\":{json.encode(picks)},\"is_sent\":true}",
+  )
+}
+
+// Each match is wholly inside a window of this size, with nothing spilling out of it.
+pub fn expect_in_view(tab: BrowserTab, target: Str, width: F64, height: F64) {
+  for box in tab.bounding_boxes(target) {
+    expect 0.0 <= box.x <= width - box.width and 0.0 <= box.y <= height - box.height
+  }
+
+  expect not tab.overflows_horizontally(target)
 }

@@ -1,6 +1,6 @@
-import test_tabs { BrowserTab, css, open_tab, wait }
+import test_tabs { BrowserTab, css, open_tab }
 
-import ./playing { fly_route, open_garden }
+import ./playing { fly_route, open_garden, visit_garden }
 
 test "an arrival is remembered, and the title then offers the next night" with test_tabs {
   set_time_limit(120s)
@@ -71,8 +71,7 @@ fn notes(tab: BrowserTab) -> List<Text> {
 }
 
 fn arrive_and_return(tab: BrowserTab) {
-  tab.visit("/?night=hello&garden=1")
-  wait(1s)
+  visit_garden(tab)
   fly_route(tab)
   tab.click("All nights")
 }

@@ -1,6 +1,8 @@
 import test_tabs { BrowserTab, becomes_true, css, open_tab, role, wait }
 
-import ../playing { expect_in_view, fly_route, open_garden, send_answer }
+import ../playing {
+  expect_in_view, fly_route, open_garden, send_answer, store_longest_letter, visit_garden,
+}
 
 with test_tabs
 
@@ -14,8 +16,7 @@ test "a letter replaces the night's earlier one, survives a reload, and can be f
   tab = open_garden()
   fly_route(tab)
   send_answer(tab, "I have dreamed about this beautiful forehead")
-  tab.visit("/?night=hello&garden=3")
-  wait(1s)
+  visit_garden(tab, garden: 3)
   fly_route(tab)
   expect tab.texts(css("dd"))[0] == "20%"
   send_answer(tab, "enormous forehead")
@@ -91,8 +92,7 @@ test "full storage doesn't spoil an answer, and the page says that it wasn't sav
 
 // Answers a night's first garden with one word, and returns how the letters then end.
 fn wedding_after(tab: BrowserTab, night: Night, word: Str, replier: Str) -> Text {
-  tab.visit("/?night={night.name}&garden=1")
-  wait(1s)
+  visit_garden(tab, night: night)
   fly_route(tab)
   send_answer(tab, word)
   expect tab.is_visible("{replier} replies") and not tab.screen().contains("wedding")
@@ -121,16 +121,8 @@ test "five of the longest letters fit a phone, and the keyboard reaches their en
   tab = open_tab("/")
   tab.set_frame_rate(4)
   tab.resize(390, 700)
-
-  // A whiff lasts a quarter of a second, so no flight hears more than these 366 words.
-  line = "[{List.filled(6, Text(`{"speaker":"luna","text":"Luna."}`)).join(",")}]"
   for night in Night.all {
-    tab.store(
-      :local,
-      "letter-{night.name}",
-      "\{\"night\":\"{night.name}\",\"garden\":-9223372036854775808,\"seconds\":90,"
-        + "\"lines\":[{List.filled(61, line).join(",")}],\"picks\":[365],\"is_sent\":true}",
-    )
+    store_longest_letter(tab, night, "Luna.", [365], seconds: 90, garden: Int.min_value())
   }
 
   tab.click("Our letters")

@@ -1,6 +1,9 @@
-import test_tabs { BoundingBox, BrowserTab, becomes_true, css, open_blank_tab, wait }
+import test_tabs { BoundingBox, BrowserTab, becomes_true, css, wait }
 
-import ../playing { expect_in_view, fly_route, hold, offered, open_garden, pick, send_answer }
+import ../playing {
+  expect_in_view, fly_route, hold, linger, offered, open_garden, open_on_phone, pick, send_answer,
+  store_longest_letter, visit_garden,
+}
 
 with test_tabs
 
@@ -95,19 +98,6 @@ test "the ending names whoever replies" {
   expect tab.texts(css(".said")) == [words] and tab.texts(css(".replier")) == ["{replier} replies"]
 }
 
-// Flies the route, but hovers just short of its end.
-fn linger(tab: BrowserTab, time: Duration) {
-  tab.key_down("up")
-  wait(13s)
-  hold(tab, "right", 1s)
-  wait(4s)
-  hold(tab, "right", 1s)
-  wait(1s)
-  tab.key_up("up")
-  wait(time)
-  hold(tab, "up", 3s)
-}
-
 test "lingering leaves time for fewer words, but always for one" {
   set_time_limit(120s)
   (hover, flight, words) = each((53, 74, 2), (54, 75, 1), (64, 85, 1))
@@ -174,19 +164,9 @@ test "the keyboard alone can pick, take back, close and send" {
   expect tab.texts(css("h1")) == ["Night 1 The Hello"]
 }
 
-fn open_phone(height: Int, width: Int = 390) -> BrowserTab {
-  tab = open_blank_tab()
-  tab.add_touch_screen()
-  tab.resize(width, height)
-  tab.visit("/?night=hello&garden=1")
-  tab.set_frame_rate(4)
-  wait(1s)
-  tab
-}
-
 test "a finger can answer on a phone, and no word moves as it picks" {
   set_time_limit(120s)
-  tab = open_phone(700)
+  tab = open_on_phone(390, 700)
   fly_route(tab)
   expect_in_view(tab, "Answer her", 390.0, 700.0)
   tab.tap("Answer her")
@@ -284,7 +264,7 @@ test "an answer from another garden can be said again, and added to" {
   set_time_limit(180s)
   tab = arrive()
   send_answer(tab, "I would leave whenever")
-  tab.visit("/?night=hello&garden=7")
+  visit_garden(tab, garden: 7)
   fly_and_answer(tab)
   expect tab.texts(css("dd"))[0] == "54%"
   tab.click("Say it again")
@@ -307,7 +287,7 @@ test "another night's letter isn't shown as last time, and nor is a damaged one"
   tab = arrive()
   send_answer(tab, my_answer)
   letter = tab.stored(:local, "letter-hello") else panic("The Hello has no letter")
-  tab.visit("/?night=poem&garden=1")
+  visit_garden(tab, night: :poem)
   fly_and_answer(tab)
   expect has_no_last_time(tab)
   tab.store(:local, "letter-poem", letter)
@@ -315,7 +295,7 @@ test "another night's letter isn't shown as last time, and nor is a damaged one"
   expect has_no_last_time(tab)
 
   tab.store(:local, "letter-hello", letter.replace("forehead", "spaniel"))
-  tab.visit("/?night=hello&garden=1")
+  visit_garden(tab)
   fly_and_answer(tab)
   expect has_no_last_time(tab)
 }
@@ -326,7 +306,7 @@ test "only what this flight heard is said again, and last time follows another t
   send_answer(first, my_answer)
 
   // In this garden, "have" and "about" come from Lavender.
-  second.visit("/?night=hello&garden=3")
+  visit_garden(second, garden: 3)
   fly_and_answer(second)
   expect last_time(second)[1..]
     == [my_answer, "This flight caught only 2 of these words in the same voice."]
@@ -388,7 +368,7 @@ fn tab_to(tab: BrowserTab, target: Str) {
 test "a finger can say it again on a phone, and no word moves, even where they scroll" {
   set_time_limit(180s)
   (words, height) = each((my_answer, 700), (long_answer, 600))
-  tab = open_phone(height)
+  tab = open_on_phone(390, height)
   fly_route(tab)
   send_answer(tab, words)
   tab.tap("Fly again")
@@ -418,21 +398,15 @@ test "a finger can say it again on a phone, and no word moves, even where they s
   expect tab.is_visible("Luna replies") and tab.texts(css(".said")) == [words]
 }
 
-// No flight hears more than these 366 words, or leaves time for more than 11.
-fn store_longest_letter(tab: BrowserTab) {
-  line = "[{List.filled(6, Text(`{"speaker":"luna","text":"moonlight."}`)).join(",")}]"
-  tab.store(
-    :local,
-    "letter-hello",
-    "\{\"night\":\"hello\",\"garden\":1,\"seconds\":0,\"lines\":[{List.filled(61, line).join(",")}],"
-      + "\"picks\":[365,0,1,2,3,4,5,6,7,8,9],\"is_sent\":true}",
-  )
+// No flight leaves time for more than 11 words.
+fn store_longest_answer(tab: BrowserTab) {
+  store_longest_letter(tab, :hello, "moonlight.", [365, 0, 1, 2, 3, 4, 5, 6, 7, 8, 9])
 }
 
 test "the longest last answer, from the longest letter, fits a phone" {
   set_time_limit(120s)
-  tab = open_phone(700)
-  store_longest_letter(tab)
+  tab = open_on_phone(390, 700)
+  store_longest_answer(tab)
   fly_and_answer(tab)
   wait(1s)
   tab.tap("Say it again")
@@ -463,10 +437,10 @@ fn expect_ready_to_send(tab: BrowserTab, width: Int, height: Int) {
 test "in a small window, the last answer can be said again, added to and sent" {
   set_time_limit(180s)
   (width, height) = each((844, 330), (700, 360), (667, 320), (320, 568))
-  tab = open_phone(height, width: width)
+  tab = open_on_phone(width, height)
   fly_route(tab)
   send_answer(tab, my_answer)
-  tab.visit("/?night=hello&garden=7")
+  visit_garden(tab, garden: 7)
   fly_and_answer(tab)
   wait(1s)
   expect tab.texts(css("dd"))[0] == "54%" and words_left(tab) == "8 more to pick"
@@ -481,7 +455,7 @@ test "in a small window, the last answer can be said again, added to and sent" {
 
 test "on a small phone's side, Send stays in view through a first answer" {
   set_time_limit(120s)
-  tab = open_phone(320, width: 667)
+  tab = open_on_phone(667, 320)
   fly_and_answer(tab)
   wait(1s)
   expect has_no_last_time(tab)
@@ -504,8 +478,8 @@ fn windows() -> List<(Int, Int)> {
 
 test "every window has Send and two rows of words in view, whatever is picked or was said last" {
   set_time_limit(180s)
-  tab = open_phone(700)
-  if each(false, true) { store_longest_letter(tab) }
+  tab = open_on_phone(390, 700)
+  if each(false, true) { store_longest_answer(tab) }
   fly_and_answer(tab)
   wait(1s)
   for is_picked in [false, true] {
@@ -521,7 +495,7 @@ test "every window has Send and two rows of words in view, whatever is picked or
 
 test "on a short phone, a first answer's words are taken back and picked with no word moving" {
   set_time_limit(120s)
-  tab = open_phone(600)
+  tab = open_on_phone(390, 600)
   fly_and_answer(tab)
   wait(1s)
   for word in long_answer.split(' ') { tab.tap(offered(tab, word)) }
@@ -554,8 +528,8 @@ fn layout_of_offer(tab: BrowserTab) -> List<BoundingBox> {
 
 test "in every window, the words on offer are laid out the same however long the answer is" {
   set_time_limit(240s)
-  tab = open_phone(700)
-  if each(false, true) { store_longest_letter(tab) }
+  tab = open_on_phone(390, 700)
+  if each(false, true) { store_longest_answer(tab) }
   fly_and_answer(tab)
   wait(1s)
   var layouts = Map<(Int, Int), List<BoundingBox>>()

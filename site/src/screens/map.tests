@@ -1,14 +1,18 @@
-import test_tabs { BrowserTab, css, open_tab, wait }
+import test_tabs { BrowserTab, css, wait }
 
 import ../draw/moths { wingbeat }
-import ../playing { fly_route, open_garden, route_flight }
+import ../playing { Leg, flight_along, fly, fly_route, open_garden, route_flight }
 import ../rules/flight { Flight }
 import ../rules/garden { Garden }
-import ../rules/moth { Steering }
 import ../rules/point { Point }
 import ../rules/speaker { Speaker }
 
 with test_tabs
+
+fn map_size(tab: BrowserTab) -> Point {
+  box = tab.bounding_box(css("canvas"))
+  Point(box.width, box.height)
+}
 
 // Whose color is brightest at a place: Luna's gold, Gerald's green or Lavender's violet.
 fn speaker_shown(tab: BrowserTab, at: Point) -> Speaker? {
@@ -20,9 +24,7 @@ fn speaker_shown(tab: BrowserTab, at: Point) -> Speaker? {
 
 // Looks for each puff of the air at this tick, apart from those that something else could cover.
 fn expect_air(tab: BrowserTab, tick: Int) {
-  flight = route_flight()
-  box = tab.bounding_box(css("canvas"))
-  size = Point(box.width, box.height)
+  (flight, size) = (route_flight(), map_size(tab))
   camera = Camera.over_all(flight, size)
   air = flight.garden.air_at(tick)
   var found = Set<Speaker>()
@@ -87,9 +89,7 @@ test "the path has a bead of the speaker's color wherever a word was heard" {
   tab.resize(1280, 560)
   fly_route(tab)
   wait(3s)
-  flight = route_flight()
-  box = tab.bounding_box(css("canvas"))
-  size = Point(box.width, box.height)
+  (flight, size) = (route_flight(), map_size(tab))
   camera = Camera.over_all(flight, size)
 
   // The last two are under the moth.
@@ -110,29 +110,6 @@ test "the replay keeps going in a window that's been dragged almost shut" {
   wait(5s)
   tab.click("Stop")
   expect tab.texts(css(".clock")) == ["5.0 s"]
-}
-
-// Surges for 12 seconds into the thick of the last night's plumes, and hovers there until dawn.
-fn hover_in_a_crowd() -> (BrowserTab, Flight) {
-  tab = open_tab("/?night=question&garden=7")
-  tab.set_frame_rate(4)
-  wait(1s)
-  tab.key_down("up")
-  wait(12s)
-  tab.key_up("up")
-  wait(82s)
-
-  var flight = Flight(Garden(:question, 7))
-  while flight.ending() is none {
-    flight.step(Steering { surge: if flight.tick() < 720 { 1.0 } else { 0.0 } })
-  }
-
-  (tab, flight)
-}
-
-fn map_size(tab: BrowserTab) -> Point {
-  box = tab.bounding_box(css("canvas"))
-  Point(box.width, box.height)
 }
 
 // Places well inside the right wings, when they're wide open.
@@ -166,7 +143,12 @@ fn has_writing(tab: BrowserTab, from: Point) -> Bool {
 
 test "no word is written over a moth in a crowd, and the six speakers keep their names" {
   set_time_limit(120s)
-  (tab, flight) = hover_in_a_crowd()
+
+  // It surges into the thick of the last night's plumes, and hovers there until dawn.
+  legs: List<Leg> = [("up", 12s), ("", 82s)]
+  tab = open_garden(night: :question, garden: 7)
+  fly(tab, legs)
+  flight = flight_along(Garden(:question, 7), legs)
   expect tab.texts(css("dd")) == ["17%", "8 of 37", "10", "90 s"]
   size = map_size(tab)
   camera = Camera.over_all(flight, size)
