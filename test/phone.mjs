@@ -117,18 +117,18 @@ class Phone {
     await this.settle();
   }
 
-  // Brings the button with this label into view, and taps it.
-  async tap(label) {
+  // Brings the first button with this label into view, and taps it.
+  async tap(label, within = "body") {
     await this.settle();
-    const place = await this.run(async (label) => {
-      const button = [...document.querySelectorAll("button")]
+    const place = await this.run(async (label, within) => {
+      const button = [...document.querySelectorAll(`${within} button`)]
         .find((it) => (it.ariaLabel ?? it.textContent).includes(label));
       button.scrollIntoView({ block: "nearest", inline: "nearest" });
       await new Promise((resolve) => realFrame(resolve));
       const { x, y, width, height } = button.getBoundingClientRect();
       const { offsetLeft, offsetTop, scale } = visualViewport;
       return [(x + width / 2 - offsetLeft) * scale, (y + height / 2 - offsetTop) * scale];
-    }, label);
+    }, label, within);
     await this.touch("touchStart", place);
     await this.touch("touchEnd");
     await this.settle();

@@ -1,6 +1,6 @@
 import test_tabs { css, role, wait }
 
-import ../playing { expect_in_view, fly_route, open_garden, route_flight }
+import ../playing { expect_in_view, fly, fly_route, hold, open_garden, route_flight, visit_garden }
 
 with test_tabs
 
@@ -40,6 +40,46 @@ test "on arrival, the page shows what was heard, what was meant and who spoke" {
 
   tab.click("Next night")
   expect tab.texts(css("h1")) == ["Night 2 The Poem"]
+}
+
+test "a fair score and a poor one each have their verdict, and every speaker has a count" {
+  set_time_limit(120s)
+  tab = open_garden(garden: 22)
+  fly(tab, [("up", 6s), ("up right", 1s), ("up", 6s), ("up right", 1s), ("up", 9s)])
+  expect tab.texts(css("dd"))[0] == "60%"
+  expect tab.texts(css(".verdict")) == ["Luna decides that you got the gist."]
+  expect tab.texts(css(".voices b")) == ["Luna", "Lavender", "Gerald"]
+  expect tab.texts(css(".voices .count")) == ["23 words", "1 word", "0 words"]
+
+  visit_garden(tab, garden: 3)
+  fly_route(tab)
+  expect tab.texts(css("dd"))[0] == "20%"
+  expect tab.texts(css(".verdict")) == ["Luna is glad, at least, that you’re pretty."]
+}
+
+test "dawn gives no verdict, but what was heard can still be picked and copied" {
+  set_time_limit(180s)
+  tab = open_garden()
+  hold(tab, "up", 91s)
+  expect tab.is_visible(
+    "Luna has folded her wings for the day, with no answer. She’ll ask again tonight."
+  )
+  expect tab.count(css(".verdict")) == 0
+  expect tab.texts(css("dd")) == ["35%", "16 of 37", "8", "90 s"]
+  tab.click(css(".received .word", text: "cardigan"))
+  expect tab.texts(css(".caption"))
+    == ["Gerald’s “cardigan” (strength 430) touched both antennae, after 4.9 seconds on the wind."]
+  tab.click("Copy")
+  lines = (tab.copied() else "").lines().map(line => Text(line))
+  expect lines[3..6] == ["I would leave every cardigan for breakfast.", "Shall…", ""]
+}
+
+test "an arrival with no word heard has nothing to copy" {
+  set_time_limit(120s)
+  tab = open_garden()
+  fly(tab, [("right", 5s), ("up", 22s), ("left", 3s)])
+  expect tab.is_visible("You found Luna") and tab.is_visible("Not a word. Only the wind.")
+  expect tab.is_disabled("Copy")
 }
 
 test "a moth that hears nothing is caught by dawn, and its next flight starts afresh" {

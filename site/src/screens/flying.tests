@@ -12,6 +12,8 @@ with test_tabs
 
 fn timer(tab: BrowserTab) -> Text { tab.texts(role(:timer)).join("") }
 
+fn hint_shown(tab: BrowserTab) -> Text { tab.texts(css("footer [role=status]")).join("") }
+
 test "a pale moth waits in a dark garden until it's steered" {
   tab = open_garden()
   wait(3s)
@@ -90,6 +92,22 @@ test "a moth that leaves the plume hears nothing, and is told to cast" {
   wait(4s)
   expect tab.count(css("[role=log] span")) == 0
   expect tab.has_text(role(:status), "You’ve lost the thread.")
+}
+
+test "a moth that only surges is given each hint in turn, and the clock warns at 15 seconds" {
+  set_time_limit(180s)
+  tab = open_garden()
+  tab.key_down("up")
+  wait(17s)
+  expect hint_shown(tab) == "That isn’t gold. Somebody else is talking."
+  wait(3s)
+  expect hint_shown(tab) == "You’ve lost the thread. Cast from side to side, wider each time."
+  wait(3s)
+  expect hint_shown(tab) == "You’ve reached the far hedge. Drop back a little, and cast."
+  wait(51s)
+  expect timer(tab) == "Dawn in 16 s" and tab.count(css(".late")) == 0
+  wait(1s)
+  expect tab.texts(css(".late")) == ["Dawn in 15 s"]
 }
 
 // Tells Luna's gold and Lavender's violet from the dark.

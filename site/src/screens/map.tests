@@ -14,6 +14,8 @@ fn map_size(tab: BrowserTab) -> Point {
   Point(box.width, box.height)
 }
 
+fn caption(tab: BrowserTab) -> Text { tab.texts(css(".caption")).join("") }
+
 // Whose color is brightest at a place: Luna's gold, Gerald's green or Lavender's violet.
 fn speaker_shown(tab: BrowserTab, at: Point) -> Speaker? {
   color = tab.color_at(css("canvas"), at.x, at.y)
@@ -64,6 +66,18 @@ test "the replay starts by itself, and can be stopped and scrubbed" {
   expect tab.texts(css(".clock")) == ["11.5 s"]
 }
 
+test "with reduced motion, the replay waits to be asked" {
+  set_time_limit(120s)
+  tab = open_garden()
+  tab.set_reduced_motion(true)
+  fly_route(tab)
+  wait(10s)
+  expect tab.texts(css(".clock")) == ["21.8 s"]
+  tab.click("Replay")
+  wait(2s)
+  expect tab.texts(css(".clock")) == ["2.0 s"]
+}
+
 test "picking a word tells where it came from, and what it drowned out" {
   set_time_limit(120s)
   tab = open_garden()
@@ -79,6 +93,21 @@ test "picking a word tells where it came from, and what it drowned out" {
   expect tab.texts(css("[aria-pressed=true]")) == ["offer", "heart"]
   tab.click("Show the whole garden")
   expect tab.count(css(".caption")) == 0 and tab.count(css("[aria-pressed=true]")) == 0
+}
+
+test "a word that drowned out three others names each of them" {
+  set_time_limit(120s)
+  tab = open_garden(night: :question, garden: 139)
+  fly(tab, [("up left", 2s), ("up", 21s)])
+  expect tab.texts(css("dd"))[0] == "6%"
+  expect tab.texts(css(".verdict")) == ["Luna asks whether you’re here about the lamp."]
+  tab.click(css(".received .word", text: "have"))
+  expect tab.texts(css(".clock")) == ["9.9 s"]
+  expect caption(tab)
+    == "Wisteria’s “have” (strength 789) touched your left antenna, after 0.5 seconds on the wind. "
+      + "It drowned out Nightshade’s “show” (strength 458). "
+      + "It drowned out Gerald’s “have” (strength 496). "
+      + "It drowned out Luna’s “have” (strength 359)."
 }
 
 test "the path has a bead of the speaker's color wherever a word was heard" {
@@ -193,8 +222,6 @@ test "no word is on the moth in the close-up of a word that's picked" {
     expect_clear_moth(tab, flight, tick, Camera.close_to(flight.trail[tick].moth.at, size))
   }
 }
-
-fn caption(tab: BrowserTab) -> Text { tab.texts(css(".caption")).join("") }
 
 test "a drowned word keeps the close-up of the word that won, until it's pressed again" {
   set_time_limit(120s)
