@@ -3,6 +3,7 @@ import test_tabs { BrowserTab, becomes_true, css, open_tab, role, wait }
 import ../playing {
   expect_in_view, fly_route, open_garden, send_answer, store_longest_letter, visit_garden,
 }
+import ./answering { my_answer }
 
 with test_tabs
 
@@ -15,7 +16,7 @@ test "a letter replaces the night's earlier one, survives a reload, and can be f
   set_time_limit(180s)
   tab = open_garden()
   fly_route(tab)
-  send_answer(tab, "I have dreamed about this beautiful forehead")
+  send_answer(tab, my_answer)
   visit_garden(tab, garden: 3)
   fly_route(tab)
   expect tab.texts(css("dd"))[0] == "20%"
