@@ -73,9 +73,9 @@ The rules below are proved, however the moth is steered. Their claims are in the
 
 ### The ending and the bests
 
-- **“What you heard” is the flight's own transcript,** and breaking it into lines adds, drops and moves no word. “What she meant” is the message that Luna's puffs carry. (`letter`, `garden`)
-- **Each word of her message is marked truly.** A heard word is in the transcript, from her own puff. One that's “drowned out” was never heard, and touched together with a puff at least as strong. One that “never touched you” never came within reach, however often she said it. (`letter`)
-- **The score counts just what was heard,** as “Playing” says, and is 100% only for her whole message with no stray word. (`letter`)
+- **“What you heard” is the flight's own transcript,** and breaking it into lines adds, drops and moves no word. “What she meant” is the message that Luna's puffs carry. (`comparison`, `garden`)
+- **Each word of her message is marked truly.** A heard word is in the transcript, from her own puff. One that's “drowned out” was never heard, and touched together with a puff at least as strong. One that “never touched you” never came within reach, however often she said it. (`comparison`)
+- **The score counts just what was heard,** as “Playing” says, and is 100% only for her whole message with no stray word. (`comparison`)
 - **Picking a word chooses its whiff,** even if that's the one already chosen, unless it's a second press in a row on the same place. That each word on the page has its own place, and that the map then shows that moment, are only tested. (`replay`)
 - **A new wind** keeps the night, and has a different garden number. (`garden`)
 - **A night's best is from 0 to 100.** Any other number counts as no best. (`bests`)
@@ -101,7 +101,7 @@ The rules below are proved, however the moth is steered. Their claims are in the
 
 ### Where the proofs stop
 
-The proofs assume that working out the air, the letter, the score and the reply doesn't panic or hang. They're about what the game works out, and not about what the page then shows or copies.
+The proofs assume that working out the air, the comparison, the score and the reply doesn't panic or hang. They're about what the game works out, and not about what the page then shows or copies.
 
 These are only tested:
 
@@ -125,7 +125,7 @@ These are only tested:
 - That a pinch zooms out of every screen, and that a second finger doesn't disturb a flight at its normal size. A script tries those on the built site.
 - The controls, and what the page shows and copies. Page tests read back the words, the figures and samples of the canvas's pixels.
 
-Generated flights are also compared with plain models of the touches, the transcript and the letter. Picking and the wedding have plain models too, and saying an answer again is compared with picking it by hand.
+Generated flights are also compared with plain models of the touches, the transcript and the comparison. Picking and the wedding have plain models too, and saying an answer again is compared with picking it by hand.
 
 One rule is checked as each garden is laid out: Luna's first word has to reach a moth that hovers at the start, or another wind is chosen. That it also reaches one that surges is only tested.
 
@@ -144,7 +144,7 @@ Apart from the tests above, the puffs' words on the map were checked only by eye
 - A line whose ending was missed is shown with “…”.
 - If the browser won't store a letter, the page says so, and has it until it's reloaded.
 - A letter's reply is worked out from its answer each time that it's shown, so rewording one in `scripts.stet` rewords it in old letters too. Taking a word out of a part costs the letters that heard it.
-- A flight that you don't answer leaves only its score. Its letter is gone once you leave it or reload, unless you copied it.
+- A flight that you don't answer leaves only its score. What you heard is gone once you leave it or reload, unless you copied it.
 
 ## The code
 

@@ -21,7 +21,7 @@ fn garden_in_address(tab: BrowserTab, night: Night) -> Int {
     else panic("{address} names no garden of {night.title}")
 }
 
-test "Fly again has the same wind, so the same keys give the same letter" {
+test "Fly again has the same wind, so the same keys give the same words" {
   set_time_limit(120s)
   tab = open_garden()
   fly_route(tab)

@@ -75,16 +75,16 @@ pub fn draw_words(pen: Pen, transcript: [Whiff], moth: Moth, time: F64) {
   }
 }
 
-// The letters of an old word are faint, and have been blown out of line.
+// The characters of an old word are faint, and have been blown out of line.
 fn draw_word(pen: Pen, whiff: Whiff, center: Point, fade: F64) {
   puff = whiff.strongest.puff
   scatter = F64(puff.age) / 380.0
   pen.fill_style = Color.of(whiff.speaker()).lighter(10).css(puff.clarity() * fade)
   width = pen.measure_text(puff.word).width + scatter * F64(puff.word.char_count())
   var x = center.x - width / 2.0, place = 0
-  for letter in puff.word.chars {
-    pen.fill_text("{letter}", x, center.y + scatter * jitter(whiff.start, place))
-    x += pen.measure_text("{letter}").width + scatter
+  for character in puff.word.chars {
+    pen.fill_text("{character}", x, center.y + scatter * jitter(whiff.start, place))
+    x += pen.measure_text("{character}").width + scatter
     place += 1
   }
 }

@@ -12,7 +12,7 @@ table Screen | width: F64 | height: F64 {
   desktop    | 672.0      | 735.0
 }
 
-// Everyone as the map draws them, with Luna last. These letters are as wide as a wide font's.
+// Everyone as the map draws them, with Luna last. The names are as wide as a wide font's.
 fn figures_in(garden: Garden, tick: Int, camera: Camera, canvas: Point) -> List<Figure> {
   garden.plumes().map(plume => Figure {
     speaker: plume.speaker,

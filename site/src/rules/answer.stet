@@ -1,10 +1,10 @@
 // The player's answer, which is made of words that were heard on one flight.
 import json { Json }
 
+import ./comparison { Comparison }
 import ./favorite { favorite_of, is_favorite }
 import ./flight { Flight, dawn_tick }
 import ./hearing { Whiff }
-import ./letter { Letter }
 import ./night { Night }
 import ./puff { ticks_per_second }
 import ./speaker { Speaker }
@@ -56,7 +56,7 @@ pub fn Answer.new(flight: Flight) -> Answer {
     word.text == puff.word and word.speaker == puff.id.speaker
   }
 
-  received = if flight.ending() == :arrived { Letter(flight).received_lines() } else { [] }
+  received = if flight.ending() == :arrived { Comparison(flight).received_lines() } else { [] }
   var lines = List<List<Word>>()
   for done, line in received {
     invariant lines.flat_map(it => it) == received[..done].flat_map(it => it).map(word_of)

@@ -1,8 +1,8 @@
 // The most that the player has understood on each night.
 import json { Json }
 
+import ./comparison { Comparison }
 import ./flight { Flight }
-import ./letter { Letter }
 
 pub type Percent = Int where 0 <= it <= 100
 
@@ -40,7 +40,7 @@ pub fn Bests.best_on(self, night: Str) -> Percent? {
 // Only an arrival counts, for its own night and with its own score.
 pub fn Bests.add_flight(edit self, flight: Flight) {
   spec night = flight.garden.night.name
-  spec earned = Letter(flight).score().percent()
+  spec earned = Comparison(flight).score().percent()
   claim if flight.ending() == :arrived {
     @best_on(night) == max(earned, (old @best_on(night)) else earned)
   } else {
@@ -52,7 +52,7 @@ pub fn Bests.add_flight(edit self, flight: Flight) {
   }
 
   if flight.ending() == :arrived {
-    @add(flight.garden.night.name, Letter(flight).score().percent())
+    @add(flight.garden.night.name, Comparison(flight).score().percent())
   }
 }
 

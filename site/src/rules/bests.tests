@@ -19,7 +19,7 @@ test "a flight that dawn ends sets no best, whatever it heard" {
   flight = flown_straight(:hello, 1, Steering {})
   var bests = Bests {}
   bests.add_flight(flight)
-  expect Letter(flight).score().percent() > 0 and bests.percents.is_empty()
+  expect Comparison(flight).score().percent() > 0 and bests.percents.is_empty()
 }
 
 test "whatever is saved reads back the same, and can be salvaged in full" (bests: Bests) {

@@ -4,8 +4,8 @@ import icons { Icon }
 import ../game
 import ../keepsakes
 import ../rules/answer { Answer }
+import ../rules/comparison { trailing_off_after }
 import ../rules/garden { Garden }
-import ../rules/letter { trailing_off_after }
 import ../rules/night { Night }
 import ./exchange { Exchange, Words }
 

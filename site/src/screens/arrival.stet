@@ -6,10 +6,10 @@ import ../draw/pen { prefers_stillness }
 import ../game
 import ../link { link_to }
 import ../rules/answer { Answer }
-import ../rules/letter { Letter, line_text }
+import ../rules/comparison { Comparison, line_text }
 import ../rules/replay { Replay }
 import ./answering { Answering }
-import ./letters { Meant, Received, Voices }
+import ./comparing { Meant, Received, Voices }
 import ./map { GardenMap }
 
 table verdict(percent: Int) -> Str {
@@ -24,7 +24,7 @@ table verdict(percent: Int) -> Str {
 pub view Arrival() {
   var replay = Replay(game.flight.tick(), not prefers_stillness())
   var answer = Answer(game.flight)
-  live letter = Letter(game.flight)
+  live comparison = Comparison(game.flight)
   live night = game.flight.garden.night
   live has_arrived = game.flight.ending() == :arrived
 
@@ -36,13 +36,13 @@ pub view Arrival() {
         <h1 tabindex="-1" autofocus>
           if @has_arrived { "You found Luna" } else { "Dawn came first" }
         </h1>
-        <Question letter={@letter} has_arrived={@has_arrived}/>
+        <Question comparison={@comparison} has_arrived={@has_arrived}/>
         <Answering answer={edit @answer}/>
       </header>
-      <Received letter={@letter} replay={edit @replay}/>
-      <Meant letter={@letter} replay={edit @replay}/>
-      <Figures letter={@letter} seconds={game.flight.seconds()}/>
-      <Voices letter={@letter} script={@night.script()}/>
+      <Received comparison={@comparison} replay={edit @replay}/>
+      <Meant comparison={@comparison} replay={edit @replay}/>
+      <Figures comparison={@comparison} seconds={game.flight.seconds()}/>
+      <Voices comparison={@comparison} script={@night.script()}/>
       <footer>
         next = if @has_arrived { @night.next() } else { none }
         if next is some(following) {
@@ -51,14 +51,14 @@ pub view Arrival() {
         <button class.primary={next is none} on.click={game.try_again()}>"Fly again"</button>
         <button on.click={game.change_wind()}>"New wind"</button>
         <button class="ghost" on.click={game.leave()}>"All nights"</button>
-        <CopyButton letter={@letter} answer={@answer}/>
+        <CopyButton comparison={@comparison} answer={@answer}/>
       </footer>
     </article>
   </section>
 }
 
-view Question(letter: Letter, has_arrived: Bool) {
-  question = letter.received_question()
+view Question(comparison: Comparison, has_arrived: Bool) {
+  question = comparison.received_question()
 
   <p class="answer">
     if not has_arrived {
@@ -69,11 +69,13 @@ view Question(letter: Letter, has_arrived: Bool) {
       "You thought she asked " <em>"“{line_text(question)}”"</em>
     }
   </p>
-  if has_arrived { <p class="verdict">{verdict(letter.score().percent())}</p> }
+  if has_arrived {
+    <p class="verdict">{verdict(comparison.score().percent())}</p>
+  }
 }
 
-view Figures(letter: Letter, seconds: Int) {
-  score = letter.score()
+view Figures(comparison: Comparison, seconds: Int) {
+  score = comparison.score()
 
   <dl class="figures">
     <div><dt>"Understood"</dt><dd>"{score.percent()}%"</dd></div>
@@ -83,11 +85,11 @@ view Figures(letter: Letter, seconds: Int) {
   </dl>
 }
 
-view CopyButton(letter: Letter, answer: Answer) {
-  action copy_letter() {
+view CopyButton(comparison: Comparison, answer: Answer) {
+  action copy_transcript() {
     skip if running
 
-    lines = letter.received_lines().map(line_text).join("\n")
+    lines = comparison.received_lines().map(line_text).join("\n")
     var text = "{lines}\n\nThat’s what I heard. Try the same wind: {link_to(game.flight.garden)}"
     if answer.is_sent { text.add("\nI answered: {answer.text()}") }
     if await Clipboard.write(text) {
@@ -97,7 +99,11 @@ view CopyButton(letter: Letter, answer: Answer) {
     }
   }
 
-  <button class="ghost copy" disabled={letter.transcript().is_empty()} on.click={copy_letter()}>
+  <button
+    class="ghost copy"
+    disabled={comparison.transcript().is_empty()}
+    on.click={copy_transcript()}
+  >
     <Icon name={icons.clipboard}/>"Copy"
   </button>
 }

@@ -242,14 +242,14 @@ test "a drowned word keeps the close-up of the word that won, until it's pressed
   }
 }
 
-test "the same word in the other letter keeps its close-up, and brings it back once it's closed" {
+test "a word as it was meant keeps the close-up of it as heard, and brings it back once closed" {
   set_time_limit(120s)
   tab = open_garden()
   fly_route(tab)
   told =
     "Luna’s “Dearest” (strength 242) touched your right antenna, after 18.8 seconds on the wind."
-  for letter in [".received", ".meant"] {
-    tab.click(css("{letter} .word", text: "Dearest"))
+  for section in [".received", ".meant"] {
+    tab.click(css("{section} .word", text: "Dearest"))
     expect caption(tab) == told
   }
 
@@ -259,11 +259,11 @@ test "the same word in the other letter keeps its close-up, and brings it back o
   expect caption(tab) == told
 }
 
-// Every word that can be picked in one of the two letters.
-fn words_in(tab: BrowserTab, letter: Str) -> List<Text> {
+// Every word that can be picked in what was heard, or in what was meant.
+fn words_in(tab: BrowserTab, section: Str) -> List<Text> {
   var words = List<Text>()
-  for line in 1..=tab.count(css("{letter} .line")) {
-    buttons = "{letter} .line:nth-of-type({line}) button"
+  for line in 1..=tab.count(css("{section} .line")) {
+    buttons = "{section} .line:nth-of-type({line}) button"
     for word in 1..=tab.count(css(buttons)) { words.push(css("{buttons}:nth-of-type({word})")) }
   }
 

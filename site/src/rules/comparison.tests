@@ -5,7 +5,9 @@ import ./touch { touch_of }
 // Its words have the places 0 1, 2 3 4 and 5.
 const message: List<List<Text>> = [["Hello", "you."], ["Will", "you", "dance?"], ["Luna."]]
 
-fn letter_of(touches: [Touch]) -> Letter { Letter { message, hearing: hearing_of(touches) } }
+fn comparison_of(touches: [Touch]) -> Comparison {
+  Comparison { message, hearing: hearing_of(touches) }
+}
 
 fn text_of(line: [Whiff]) -> Text { line.map(whiff => Text(whiff.word())).join(" ") }
 
@@ -17,8 +19,8 @@ fn marked(meant: MeantWord) -> Text {
   }
 }
 
-fn muddled() -> Letter {
-  letter_of([
+fn muddled() -> Comparison {
+  comparison_of([
     touch_of(:luna, 1, 0, word: "you."),
     touch_of(:luna, 2, 40, word: "Will"),
     touch_of(:gerald, 3, 80, word: "you"),
@@ -42,15 +44,15 @@ test "a meant word is heard, drowned or missed, and a rival's same word doesn't 
 }
 
 test "a second telling starts new lines and fills gaps, but no word counts twice" {
-  letter = letter_of([
+  comparison = comparison_of([
     touch_of(:luna, 2, 0, word: "Will"),
     touch_of(:luna, 3, 40, word: "you"),
     touch_of(:luna, 6, 80, word: "Hello"),
     touch_of(:luna, 8, 120, word: "Will"),
   ])
-  expect letter.received_lines().map(text_of) == ["Will you", "Hello", "Will"]
-  expect text_of(letter.received_question()) == "Will you"
-  expect letter.score() == Score { caught: 3, total: 6, strays: 0 }
+  expect comparison.received_lines().map(text_of) == ["Will you", "Hello", "Will"]
+  expect text_of(comparison.received_question()) == "Will you"
+  expect comparison.score() == Score { caught: 3, total: 6, strays: 0 }
 }
 
 test "understanding rounds down, so one missed or stray word isn't perfect" {
@@ -60,24 +62,25 @@ test "understanding rounds down, so one missed or stray word isn't perfect" {
 }
 
 test "a late word from an earlier line stays where it was heard" {
-  letter = letter_of([
+  comparison = comparison_of([
     touch_of(:luna, 2, 0, word: "Will"),
     touch_of(:rose, 1, 20, word: "me."),
     touch_of(:luna, 3, 40, word: "you"),
   ])
-  expect letter.received_lines().map(text_of) == ["Will me. you"]
+  expect comparison.received_lines().map(text_of) == ["Will me. you"]
 }
 
 test "with nothing heard, there are no lines, no question and no score" {
-  letter = letter_of([])
-  expect letter.received_lines().is_empty() and letter.received_question().is_empty()
-  expect letter.score().percent() == 0
+  comparison = comparison_of([])
+  expect comparison.received_lines().is_empty() and comparison.received_question().is_empty()
+  expect comparison.score().percent() == 0
 }
 
 test "a line whose end was missed trails off" {
-  letter = letter_of([touch_of(:luna, 0, 0, word: "Hello"), touch_of(:luna, 4, 40, word: "dance?")])
-  expect letter.received_lines().map(line_text) == ["Hello…", "dance?"]
-  expect line_text(letter_of([touch_of(:tiger, 1, 0, word: "aisle!")]).transcript()) == "aisle!"
+  comparison =
+    comparison_of([touch_of(:luna, 0, 0, word: "Hello"), touch_of(:luna, 4, 40, word: "dance?")])
+  expect comparison.received_lines().map(line_text) == ["Hello…", "dance?"]
+  expect line_text(comparison_of([touch_of(:tiger, 1, 0, word: "aisle!")]).transcript()) == "aisle!"
 }
 
 test "a word that's drowned out once and heard once counts as heard, in either order" {
@@ -87,25 +90,27 @@ test "a word that's drowned out once and heard once counts as heard, in either o
     touch_of(:rose, drowned, 10 * drowned + 1, strength: 200, word: "Prune"),
     touch_of(:luna, heard, 10 * heard, word: "Hello"),
   ]
-  expect marked(letter_of(touches.sorted_by(it => it.tick)).meant_lines()[0][0]) == "Hello"
+  expect marked(comparison_of(touches.sorted_by(it => it.tick)).meant_lines()[0][0]) == "Hello"
 }
 
 test "Luna can drown out a word of her own, which isn't a stray" {
-  letter = letter_of([
+  comparison = comparison_of([
     touch_of(:luna, 0, 0, word: "Hello"),
     touch_of(:luna, 1, 14, strength: 101, word: "you."),
   ])
-  expect letter.meant_lines()[0].map(marked) == ["(Hello under you.)", "you."]
-  expect letter.score() == Score { caught: 1, total: 6, strays: 0 }
+  expect comparison.meant_lines()[0].map(marked) == ["(Hello under you.)", "you."]
+  expect comparison.score() == Score { caught: 1, total: 6, strays: 0 }
 }
 
 test "of two askings of the question that are as full, the later is answered" {
-  letter = letter_of([touch_of(:luna, 2, 0, word: "Will"), touch_of(:gerald, 8, 40, word: "Shall")])
-  expect text_of(letter.received_question()) == "Shall"
+  comparison =
+    comparison_of([touch_of(:luna, 2, 0, word: "Will"), touch_of(:gerald, 8, 40, word: "Shall")])
+  expect text_of(comparison.received_question()) == "Shall"
 }
 
-// This works from the script's text and from every touch in the trail, which Letter doesn't read.
-test "any flight's letter agrees with what touched the moth" (outing: Outing) {
+// This works from the script's text and from every touch in the trail, which Comparison doesn't
+// read.
+test "any flight's comparison agrees with what touched the moth" (outing: Outing) {
   flight = outing.flown()
   text = outing.night.script().message.text
   var fates = List<Text>.filled(text.words().list().size, "missed")
@@ -119,12 +124,12 @@ test "any flight's letter agrees with what touched the moth" (outing: Outing) {
     if id.speaker == :luna { fates[id.number % fates.size] = "heard" } else { strays += 1 }
   }
 
-  letter = Letter(flight)
-  meant = letter.meant_lines()
-  expect letter.received_lines().flat_map(line => line) == flight.transcript()
+  comparison = Comparison(flight)
+  meant = comparison.meant_lines()
+  expect comparison.received_lines().flat_map(line => line) == flight.transcript()
   expect meant.map(line => line.map(it => it.word).join(" ")).join("\n") == text
   expect meant.flat_map(line => line.map(it => name_of(it.fate))) == fates
-  expect letter.score()
+  expect comparison.score()
     == Score { caught: fates.count(it => it == "heard"), total: fates.size, strays }
 }
 

@@ -1,17 +1,17 @@
 // The message as it was received, the message as it was meant, and who said what.
+import ../rules/comparison { Comparison, trailing_off }
 import ../rules/hearing { Whiff }
-import ../rules/letter { Letter, trailing_off }
 import ../rules/night { Script }
 import ../rules/replay { Place, Replay }
 
-pub view Received(letter: Letter, edit replay: Replay) {
+pub view Received(comparison: Comparison, edit replay: Replay) {
   <section class="received">
     <header>
       <h2 class="eyebrow">"What you heard"</h2>
       <small>"Pick a word to see it arrive"</small>
     </header>
-    if letter.transcript().is_empty() { <p class="muted">"Not a word. Only the wind."</p> }
-    for i, line in letter.received_lines() key i {
+    if comparison.transcript().is_empty() { <p class="muted">"Not a word. Only the wind."</p> }
+    for i, line in comparison.received_lines() key i {
       <p class="line">
         for place, whiff in line key whiff.start {
           if place > 0 { " " }
@@ -30,7 +30,7 @@ pub view Received(letter: Letter, edit replay: Replay) {
   </section>
 }
 
-pub view Meant(letter: Letter, edit replay: Replay) {
+pub view Meant(comparison: Comparison, edit replay: Replay) {
   <section class="meant">
     <header>
       <h2 class="eyebrow">"What she meant"</h2>
@@ -40,7 +40,7 @@ pub view Meant(letter: Letter, edit replay: Replay) {
         <span class="missed">"never touched you"</span>
       </small>
     </header>
-    for i, line in letter.meant_lines() key i {
+    for i, line in comparison.meant_lines() key i {
       <p class="line">
         for place, meant in line key place {
           if place > 0 { " " }
@@ -78,7 +78,7 @@ view Word(text: Str, whiff: Whiff, place: Place, edit replay: Replay, ...button)
   </button>
 }
 
-pub view Voices(letter: Letter, script: Script) {
+pub view Voices(comparison: Comparison, script: Script) {
   <section>
     <h2 class="eyebrow">"Who was talking"</h2>
     <ul class="voices">
@@ -88,7 +88,7 @@ pub view Voices(letter: Letter, script: Script) {
           <span>
             <b style.color="hsl({speaker.hue} 90% 80%)">{speaker.title}</b>", {speaker.about}"
           </span>
-          <span class="count">{letter.words_from(speaker).with_noun("word", "words")}</span>
+          <span class="count">{comparison.words_from(speaker).with_noun("word", "words")}</span>
         </li>
       }
     </ul>

@@ -11,29 +11,29 @@ pub type Fate = heard(Whiff) | drowned(Whiff) | missed
 pub data MeantWord { word: Text, fate: Fate }
 
 // `message` has the admirer's lines of words.
-pub data Letter { message: List<List<Text>>, hearing: Hearing }
+pub data Comparison { message: List<List<Text>>, hearing: Hearing }
 
-pub fn Letter.new(flight: Flight) -> Letter {
+pub fn Comparison.new(flight: Flight) -> Comparison {
   claim identical(result.message, flight.garden.message)
     and identical(result.hearing, flight.hearing)
   claim if flight.ending() is not none { identical(result.transcript(), flight.transcript()) }
 
-  Letter { message: flight.garden.message, hearing: flight.hearing }
+  Comparison { message: flight.garden.message, hearing: flight.hearing }
 }
 
-pub fn Letter.transcript(self) -> [Whiff] { @hearing.whiffs }
+pub fn Comparison.transcript(self) -> [Whiff] { @hearing.whiffs }
 
 // A word's place in the message is its position in this list.
-spec fn Letter.words(self) -> [Text] { @message.flat_map(line => line) }
+spec fn Comparison.words(self) -> [Text] { @message.flat_map(line => line) }
 
-pub fn Letter.message_size(self) -> Int {
+pub fn Comparison.message_size(self) -> Int {
   claim result == @words().size
 
   @message.sum(line => line.size)
 }
 
 // The transcript, broken into lines where the speakers broke theirs.
-pub fn Letter.received_lines(self) -> List<List<Whiff>> {
+pub fn Comparison.received_lines(self) -> List<List<Whiff>> {
   claim identical(result.flat_map(line => line), @transcript())
 
   var lines = List<List<Whiff>>(), line = List<Whiff>(), latest = 0
@@ -63,7 +63,7 @@ pub fn trailing_off_after(last_word: Str) -> Text {
 }
 
 // Which line a word was said in. It keeps counting when the speaker starts again.
-fn Letter.line_number(self, whiff: Whiff) -> Int {
+fn Comparison.line_number(self, whiff: Whiff) -> Int {
   var words_before = whiff.strongest.puff.id.number, line = 0
   while words_before >= @message[line % @message.size].size {
     words_before -= @message[line % @message.size].size
@@ -73,7 +73,7 @@ fn Letter.line_number(self, whiff: Whiff) -> Int {
   line
 }
 
-pub fn Letter.meant_lines(self) -> List<List<MeantWord>> {
+pub fn Comparison.meant_lines(self) -> List<List<MeantWord>> {
   claim result.size == @message.size and every i, line in result { line.size == @message[i].size }
   claim @are_meant(result.flat_map(line => line), @words())
 
@@ -90,12 +90,12 @@ pub fn Letter.meant_lines(self) -> List<List<MeantWord>> {
 }
 
 // Whether these are the words, in order, each with its true fate.
-spec fn Letter.are_meant(self, shown: [MeantWord], words: [Text]) -> Bool {
+spec fn Comparison.are_meant(self, shown: [MeantWord], words: [Text]) -> Bool {
   shown.size == words.size
     and every place, meant in shown { meant.word == words[place] and @is_fate(meant.fate, place) }
 }
 
-spec fn Letter.is_fate(self, fate: Fate, place: Int) -> Bool {
+spec fn Comparison.is_fate(self, fate: Fate, place: Int) -> Bool {
   opaque
   match fate {
     :heard(whiff) => @has_whiff(whiff) and @is_hers(whiff.strongest.puff, place)
@@ -106,20 +106,20 @@ spec fn Letter.is_fate(self, fate: Fate, place: Int) -> Bool {
   }
 }
 
-spec fn Letter.has_whiff(self, whiff: Whiff) -> Bool {
+spec fn Comparison.has_whiff(self, whiff: Whiff) -> Bool {
   any heard in @hearing.whiffs { identical(heard, whiff) }
 }
 
-spec fn Letter.was_heard(self, place: Int) -> Bool {
+spec fn Comparison.was_heard(self, place: Int) -> Bool {
   any whiff in @hearing.whiffs { @is_hers(whiff.strongest.puff, place) }
 }
 
 // Whether it's Luna's puff for this place, in any telling of the message.
-spec fn Letter.is_hers(self, puff: Puff, place: Int) -> Bool {
+spec fn Comparison.is_hers(self, puff: Puff, place: Int) -> Bool {
   puff.is_from_luna() and @words().size > 0 and puff.id.number % @words().size == place
 }
 
-fn Letter.fate(self, place: Int) -> Fate {
+fn Comparison.fate(self, place: Int) -> Fate {
   claim @is_fate(result, place)
 
   for whiff in @transcript() {
@@ -137,7 +137,7 @@ fn Letter.fate(self, place: Int) -> Fate {
 }
 
 // Whether this is the admirer's own puff for a place in the message.
-fn Letter.carries(self, touch: Touch, place: Int) -> Bool {
+fn Comparison.carries(self, touch: Touch, place: Int) -> Bool {
   claim result == @is_hers(touch.puff, place)
 
   id = touch.puff.id
@@ -145,10 +145,10 @@ fn Letter.carries(self, touch: Touch, place: Int) -> Bool {
 }
 
 // The question is the line before the signature.
-fn Letter.question_line(self) -> Int { @message.size - 2 }
+fn Comparison.question_line(self) -> Int { @message.size - 2 }
 
 // The fullest asking of the question that was heard, or the latest of several as full.
-pub fn Letter.received_question(self) -> List<Whiff> {
+pub fn Comparison.received_question(self) -> List<Whiff> {
   claim result.is_empty() or any line in @received_lines() { identical(line, result) }
 
   var fullest = List<Whiff>()
@@ -160,14 +160,14 @@ pub fn Letter.received_question(self) -> List<Whiff> {
   fullest
 }
 
-pub fn Letter.words_from(self, speaker: Speaker) -> Int {
+pub fn Comparison.words_from(self, speaker: Speaker) -> Int {
   @transcript().count(whiff => whiff.speaker() == speaker)
 }
 
 // `caught` counts a word of the message once, however often it was heard.
 pub data Score { caught: Int, total: Int, strays: Int } where 0 <= caught <= total and strays >= 0
 
-pub fn Letter.score(self) -> Score {
+pub fn Comparison.score(self) -> Score {
   claim result.total == @words().size
   claim result.caught == range_list(0, result.total).count(place => @was_heard(place))
   claim result.strays == @transcript().count(whiff => not whiff.strongest.puff.is_from_luna())
@@ -192,11 +192,11 @@ pub fn Score.percent(self) -> Int {
 
 // No puff of a word that "never touched you" came within reach at any tick.
 pub proof fn a_missed_word_never_touched(flight: Flight) {
-  spec letter = Letter(flight)
-  claim every place, meant in letter.meant_lines().flat_map(line => line) {
+  spec comparison = Comparison(flight)
+  claim every place, meant in comparison.meant_lines().flat_map(line => line) {
     every tick, instant in flight.trail {
       every puff in flight.garden.air_at(tick) {
-        if meant.fate is :missed and letter.is_hers(puff, place) {
+        if meant.fate is :missed and comparison.is_hers(puff, place) {
           not reaches_either(puff, instant.moth)
         }
       }
@@ -206,8 +206,8 @@ pub proof fn a_missed_word_never_touched(flight: Flight) {
 
 // A word that's marked as heard is the very word that's in the transcript.
 pub proof fn a_heard_word_is_the_one_meant(flight: Flight) {
-  spec letter = Letter(flight)
-  claim every meant in letter.meant_lines().flat_map(line => line) {
+  spec comparison = Comparison(flight)
+  claim every meant in comparison.meant_lines().flat_map(line => line) {
     if meant.fate is :heard(whiff) { whiff.word() == meant.word }
   }
 
@@ -215,12 +215,12 @@ pub proof fn a_heard_word_is_the_one_meant(flight: Flight) {
     if whiff.strongest.puff.is_from_luna() { flight.garden.admirer.says(whiff.strongest.puff) }
   }
 
-  prove flight.garden.admirer.words == letter.words()
-  prove every place, meant in letter.meant_lines().flat_map(line => line) {
+  prove flight.garden.admirer.words == comparison.words()
+  prove every place, meant in comparison.meant_lines().flat_map(line => line) {
     if meant.fate is :heard(whiff) {
-      letter.has_whiff(whiff)
-        and letter.is_hers(whiff.strongest.puff, place)
-        and meant.word == letter.words()[place]
+      comparison.has_whiff(whiff)
+        and comparison.is_hers(whiff.strongest.puff, place)
+        and meant.word == comparison.words()[place]
     }
   }
 }
