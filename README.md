@@ -88,8 +88,8 @@ The rules below are proved, however the moth is steered. Their claims are in the
 - **Saying an answer again** replaces the picks with its words, in order, and sends nothing. Where a word is on offer twice, it takes the earlier. A word is left out only if this flight didn't hear it that often from the same speaker, or there's no time for it. (`answer`)
 - **Sending needs a word, and works once.** After it, picking and taking back change nothing. (`answer`)
 - **The reply comes from whoever has the most words in the answer,** with ties as “Answering” says. (`answer`, `favorite`)
-- **The wedding goes to whoever replied on the most nights,** with ties as “Our letters” says. There's none until every night has a reply. Collecting the five replies from the letters is only tested. (`keepsake`)
-- **A stored letter that can be read is believed** if it's a sent answer of that night, and every word heard in it is one that its speaker says that night. No other is. (`keepsake`)
+- **The wedding goes to whoever replied on the most nights,** with ties as “Our letters” says. There's none until every night has a reply. Collecting the five replies from the letters is only tested. (`letter`)
+- **A stored letter that can be read is believed** if it's a sent answer of that night, and every word heard in it is one that its speaker says that night. No other is. (`letter`)
 
 ### The page
 
@@ -150,7 +150,7 @@ Apart from the tests above, the puffs' words on the map were checked only by eye
 
 - site/src/rules has the game, with no vars or views. The air is a function of the time alone, which is why any moment can be shown again. What everyone says and replies is in `scripts.stet`.
 - site/src/draw paints the canvas. `dark.stet` is what the moth sees, and `lit.stet` is what's really there.
-- site/src/screens has the views, and `game.stet` has the flight that's under way, and keeps the address in step with it. `records.stet` stores the bests, and `keepsakes.stet` the letters.
+- site/src/screens has the views, and `game.stet` has the flight that's under way, and keeps the address in step with it. `records.stet` stores the bests, and `letters.stet` the letters.
 - test has scripts that drive the built site in Chromium, for what a page test can't do: keep a zoom from one screen to the next, and read the text on a canvas.
 
 The page uses Stet's look, icons, dialog and toasts. It leaves out widgets/shortcuts, which hears presses and not held keys, and extra/zoomable, since the map redraws itself at each scale and moves to the word that you pick. An answer is picked with plain buttons and not with combobox's MultiSelect, which is for typing, and hides its options in a list that drops each one as it's chosen. Nor does it use widgets/list_keys, since Tab reaches each word, as it does in “What you heard”.

@@ -2,18 +2,18 @@ import router
 import widgets/toasts
 
 import ./game
-import ./keepsakes
+import ./letters
 import ./records
 import ./rules/answer { Answer }
-import ./screens/album { Album }
 import ./screens/arrival { Arrival }
 import ./screens/flying { Flying }
+import ./screens/our_letters { OurLetters }
 import ./screens/title { Title }
 import ./sound
 
 // Nothing but an arrival can change a best, and nothing but sending can change a letter.
-claim never uses Storage.set except [records.save_arrival, sound.toggle_muting, keepsakes.keep]
-claim before keepsakes.keep(_) { Answer.send returned true }
+claim never uses Storage.set except [records.save_arrival, sound.toggle_muting, letters.keep]
+claim before letters.keep(_) { Answer.send returned true }
 
 // Back leaves the game, however many flights there have been.
 claim never uses router.push
@@ -32,7 +32,7 @@ view Page() {
   >
     match game.phase {
       :title => <Title/>
-      :letters => <Album/>
+      :letters => <OurLetters/>
       :ready | :flying | :paused => <Flying/>
       :over => <Arrival/>
     }

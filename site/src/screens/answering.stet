@@ -1,24 +1,24 @@
 // Where the player answers, from the words that were heard.
 import widgets/dialog
 
-import ../keepsakes
+import ../letters
 import ../rules/answer { Answer, Word }
-import ./album { AlbumButton }
 import ./exchange { Exchange, Words }
+import ./our_letters { OurLettersButton }
 
 pub view Answering(edit answer: Answer) {
   var is_open = false
 
   fn send() {
     if not @answer.send() { return }
-    keepsakes.keep(@answer)
+    letters.keep(@answer)
     @is_open = false
   }
 
   if @answer.is_sent {
     <section class="sent" aria-label="Your answer and its reply" tabindex="-1" autofocus>
       <Exchange answer={@answer}/>
-      <AlbumButton/>
+      <OurLettersButton/>
     </section>
   } else if not @answer.heard().is_empty() {
     <button class="primary open" on.click={@is_open = true}>"Answer her"</button>
@@ -78,7 +78,7 @@ view Picker(edit answer: Answer, on.send, on.close) {
 
 // Nothing here depends on the picks, so it never moves the words below it.
 view LastTime(edit answer: Answer) {
-  letter = keepsakes.letter_on(@answer.night) else return
+  letter = letters.letter_on(@answer.night) else return
   words = letter.words()
   sayable = @answer.picks_for(words).size
 

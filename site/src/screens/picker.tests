@@ -177,7 +177,7 @@ test "a finger can answer on a phone, and no word moves as it picks" {
   expect not tab.overflows_horizontally(css("article"))
 
   tab.tap("Our letters")
-  expect not tab.overflows_horizontally(css(".album"))
+  expect not tab.overflows_horizontally(css(".our-letters"))
   tab.tap("Fly this wind")
   expect tab.texts(css("h1")) == ["Night 1 The Hello"]
 }

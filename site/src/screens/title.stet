@@ -11,7 +11,7 @@ import ../records
 import ../rules/night { Night }
 import ../rules/point { Point }
 import ../rules/rehearsal { Rehearsal }
-import ./album { AlbumButton }
+import ./our_letters { OurLettersButton }
 
 // Keeps the moth clear of the words, which are on its left, or below it on a phone.
 fn camera_for(rehearsal: Rehearsal, size: Point) -> Camera {
@@ -55,7 +55,7 @@ pub view Title() {
             <li><NightButton night={night} is_next={night == records.next_night}/></li>
           }
         </ol>
-        <AlbumButton/>
+        <OurLettersButton/>
       </div>
     </div>
   </section>

@@ -2,7 +2,7 @@
   justify-self: start;
 }
 
-.album {
+.our-letters {
   --gilt: #f2c65c59;
   position: fixed;
   inset: 0;

@@ -2,7 +2,7 @@
 import storage
 
 import ./rules/answer { Answer }
-import ./rules/keepsake { believed, betrothed }
+import ./rules/letter { Letter, believed, betrothed }
 import ./rules/night { Night }
 import ./rules/speaker { Speaker }
 
@@ -13,7 +13,7 @@ live apology = storage.slot<Answer?>("letter-apology", none)
 live plan = storage.slot<Answer?>("letter-plan", none)
 live question = storage.slot<Answer?>("letter-question", none)
 
-pub fn letter_on(night: Night) -> Answer? {
+pub fn letter_on(night: Night) -> Letter? {
   stored = match night {
     :hello => @hello.value
     :poem => @poem.value
@@ -27,12 +27,12 @@ pub fn letter_on(night: Night) -> Answer? {
 
 pub live spouse: Speaker? = betrothed(Night.all.map(night => letter_on(night)?.replier()))
 
-pub fn keep(take answer: Answer) {
-  match answer.night {
-    :hello => @hello.set(answer)
-    :poem => @poem.set(answer)
-    :apology => @apology.set(answer)
-    :plan => @plan.set(answer)
-    :question => @question.set(answer)
+pub fn keep(take letter: Letter) {
+  match letter.night {
+    :hello => @hello.set(letter)
+    :poem => @poem.set(letter)
+    :apology => @apology.set(letter)
+    :plan => @plan.set(letter)
+    :question => @question.set(letter)
   }
 }

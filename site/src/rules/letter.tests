@@ -8,7 +8,7 @@ const stored =
     + `{"speaker":"tiger","text":"squats"}],[{"speaker":"luna","text":"May"}]],`
     + `"picks":[1,0],"is_sent":true}`
 
-fn read(text: Str, night: Night) -> Answer? { believed(json.try_decode<Answer>(text), night) }
+fn read(text: Str, night: Night) -> Letter? { believed(json.try_decode<Answer>(text), night) }
 
 test "a stored letter is believed on its own night, and on no other" {
   expect read(stored, :poem)?.text() == "squats Without"

@@ -127,7 +127,8 @@ test "five of the longest letters fit a phone, and the keyboard reaches their en
   }
 
   tab.click("Our letters")
-  expect tab.count(css(".heard span")) == 5 * 366 and not tab.overflows_horizontally(css(".album"))
+  expect tab.count(css(".heard span")) == 5 * 366
+    and not tab.overflows_horizontally(css(".our-letters"))
   for _ in 0..6 { tab.press("tab") }
   expect tab.is_focused(css("li:last-child button"))
   expect_in_view(tab, css(".wedding"), 390.0, 700.0)

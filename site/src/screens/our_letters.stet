@@ -2,21 +2,21 @@
 import icons { Icon }
 
 import ../game
-import ../keepsakes
-import ../rules/answer { Answer }
+import ../letters
 import ../rules/comparison { trailing_off_after }
 import ../rules/garden { Garden }
+import ../rules/letter { Letter }
 import ../rules/night { Night }
 import ./exchange { Exchange, Words }
 
-pub view AlbumButton() {
+pub view OurLettersButton() {
   <button class="open" on.click={game.show_letters()}>
     <Icon name={icons.mail}/>"Our letters"
   </button>
 }
 
-pub view Album() {
-  <section class="album">
+pub view OurLetters() {
+  <section class="our-letters">
     <header>
       <h1 tabindex="-1" autofocus>"Our " <em>"letters"</em></h1>
       <p>"Five nights, tied with a thread of gold."</p>
@@ -26,7 +26,7 @@ pub view Album() {
     </header>
     <ol aria-label="Letters">
       for night in Night.all {
-        letter = keepsakes.letter_on(night)
+        letter = letters.letter_on(night)
         <li class.kept={letter is not none}>
           <h2><small class="eyebrow">"Night {night.number()} "</small>{night.title}</h2>
           if letter is some(kept) {
@@ -37,7 +37,7 @@ pub view Album() {
         </li>
       }
     </ol>
-    if keepsakes.spouse is some(spouse) {
+    if letters.spouse is some(spouse) {
       <p class="wedding">
         "The wedding is at moonrise. "
         <span style.color="hsl({spouse.hue} 90% 80%)">"You are marrying {spouse.title}."</span>
@@ -46,7 +46,7 @@ pub view Album() {
   </section>
 }
 
-view KeptLetter(letter: Answer) {
+view KeptLetter(letter: Letter) {
   if letter.replier() is some(speaker) {
     <span class="seal" aria-hidden="true" style.background-color="hsl({speaker.hue} 55% 62%)">
       <Icon name={icons.heart}/>

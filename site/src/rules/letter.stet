@@ -1,25 +1,28 @@
-// Which stored letters are believed, and whose wedding they lead to.
+// The letters of "Our letters": which stored ones are believed, and whose wedding they lead to.
 import ./answer { Answer, Word }
 import ./favorite { favorite_of, times }
 import ./night { Night }
 import ./speaker { Speaker }
 
+// Once it's sent, an answer is its night's letter. It has all that was heard, as well as the picks.
+pub type Letter = Answer where it.is_sent
+
 // Anyone may have edited what's stored for a night, so it's only believed by way of this.
-pub fn believed(stored: Answer?, night: Night) -> Answer? {
-  claim if stored is some(letter) and is_letter_of(letter, night) {
+pub fn believed(stored: Answer?, night: Night) -> Letter? {
+  claim if stored is some(answer) and is_letter_of(answer, night) {
     identical(result, stored)
   } else {
     result is none
   }
 
-  letter = try stored
+  answer = try stored
   is_real =
-    letter.night == night and letter.is_sent and letter.heard().all(it => is_said(it, night))
-  if is_real { letter } else { none }
+    answer.night == night and answer.is_sent and answer.heard().all(it => is_said(it, night))
+  if is_real { answer } else { none }
 }
 
-spec fn is_letter_of(letter: Answer, night: Night) -> Bool {
-  letter.night == night and letter.is_sent and every word in letter.heard() {
+spec fn is_letter_of(answer: Answer, night: Night) -> Bool {
+  answer.night == night and answer.is_sent and every word in answer.heard() {
     any part in night.script().parts() {
       part.speaker == word.speaker and part.words().has(word.text)
     }
