@@ -30,7 +30,7 @@ test "Fly again has the same wind, so the same keys give the same words" {
   expect_waiting(tab, :hello)
   fly_route(tab)
   expect tab.texts(css("dd")) == route_figures
-  expect tab.texts(css(".answer em")) == ["“Will you share this beautiful forehead with…”"]
+  expect tab.texts(css(".question em")) == ["“Will you share this beautiful forehead with…”"]
   expect tab.address() == hello_link
 }
 

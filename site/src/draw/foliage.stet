@@ -64,18 +64,18 @@ fn Foliage.draw_plant(self, pen: Pen, column: Int, row: Int, time: F64) {
   placed(pen, at, angle, 0.95 + 0.3 * jitter(key, 7), () => pen.fill(plant))
 }
 
-const hedge = hedge_places()
+const hedge = hedge_points()
 
-fn hedge_places() -> List<Point> {
+fn hedge_points() -> List<Point> {
   size = garden_size + 2.0 * hedge_gap
-  var places = List<Point>()
+  var points = List<Point>()
   for i in 0..=(size.y / hedge_spacing).to_int_clamped() {
     along = F64(i) * hedge_spacing
-    places.extend([Point(0.0, along), Point(size.x, along)])
-    if along < size.x { places.extend([Point(along, 0.0), Point(along, size.y)]) }
+    points.extend([Point(0.0, along), Point(size.x, along)])
+    if along < size.x { points.extend([Point(along, 0.0), Point(along, size.y)]) }
   }
 
-  places.map(place => place - hedge_gap)
+  points.map(point => point - hedge_gap)
 }
 
 // `width` is a share of the leaf's length.

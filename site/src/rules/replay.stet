@@ -4,10 +4,10 @@ import ./hearing { Whiff }
 // The arrival is shown for this many ticks before the replay starts by itself.
 const opening_pause = 300.0
 
-// Where a word is written, in what was heard or in what was meant. Several can share a whiff.
-pub type Place = received(line: Int, word: Int) | meant(line: Int, word: Int)
+// One word on the page, in what was heard or in what was meant. Several can mention one whiff.
+pub type Mention = received(line: Int, place: Int) | meant(line: Int, place: Int)
 
-type State = waiting(ticks_left: F64) | playing | stopped | on_word(Whiff, Place)
+type State = waiting(ticks_left: F64) | playing | stopped | on_word(Whiff, Mention)
 
 // `time` is in ticks, from 0 to `end`.
 pub type Replay { pub readonly time: F64, end: F64, state: State }
@@ -49,18 +49,20 @@ pub fn Replay.seek(edit self, tick: Int) {
   @state = :stopped
 }
 
-// Goes to the tick when the word at this place touched, or was drowned out.
-pub fn Replay.choose(edit self, whiff: Whiff, place: Place) {
-  // It shows that word's whiff, unless this is a second press in a row on the very same place.
-  claim if old @is_on(place) {
+// Goes to the tick when the mentioned word touched, or was drowned out.
+pub fn Replay.choose(edit self, whiff: Whiff, mention: Mention) {
+  // It shows that word's whiff, unless this is a second press in a row on the very same mention.
+  claim if old @is_on(mention) {
     @chosen() is none
   } else {
-    @is_on(place) and identical(@chosen(), some(whiff))
+    @is_on(mention) and identical(@chosen(), some(whiff))
   }
 
-  was_chosen = @is_on(place)
+  was_chosen = @is_on(mention)
   @seek(whiff.strongest.tick)
-  if not was_chosen { @state = :on_word(whiff, place) }
+  if not was_chosen { @state = :on_word(whiff, mention) }
 }
 
-fn Replay.is_on(self, place: Place) -> Bool { @state is :on_word(_, chosen) and chosen == place }
+fn Replay.is_on(self, mention: Mention) -> Bool {
+  @state is :on_word(_, chosen) and chosen == mention
+}

@@ -110,7 +110,7 @@ test "there's no answering with no word heard, or after dawn, and the letter sta
   wait(1s)
   fly(tab, [("right", 5s), ("up", 22s), ("left", 3s)])
   expect tab.is_visible("You found Luna") and tab.texts(css("dd")) == ["0%", "0 of 37", "0", "29 s"]
-  expect tab.texts(css(".answer")) == ["You never caught her question."]
+  expect tab.texts(css(".question")) == ["You never caught her question."]
   expect not tab.is_visible("Answer her")
 
   tab.click("Fly again")

@@ -27,7 +27,7 @@ h1 {
   outline: none;
 }
 
-.answer,
+.question,
 .verdict {
   font: 1.15rem / 1.35 var(--font-heading);
 }

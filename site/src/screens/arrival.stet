@@ -60,7 +60,7 @@ pub view Arrival() {
 view Question(comparison: Comparison, has_arrived: Bool) {
   question = comparison.received_question()
 
-  <p class="answer">
+  <p class="question">
     if not has_arrived {
       "Luna has folded her wings for the day, with no answer. She’ll ask again tonight."
     } else if question.is_empty() {

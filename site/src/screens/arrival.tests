@@ -29,7 +29,7 @@ test "on arrival, the page shows what was heard, what was meant and who spoke" {
   ]
   expect tab.texts(css(".line .drowned")).join(" ") == "heart flutters whenever night"
   expect tab.texts(css(".line .missed")).join(" ") == "you. Your wings are lamp for with me?"
-  expect tab.texts(css(".answer"))
+  expect tab.texts(css(".question"))
     == ["You thought she asked “Will you share this beautiful forehead with…”"]
 
   // 25 / (37 + 6) is 58%.

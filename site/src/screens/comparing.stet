@@ -2,7 +2,7 @@
 import ../rules/comparison { Comparison, trailing_off }
 import ../rules/hearing { Whiff }
 import ../rules/night { Script }
-import ../rules/replay { Place, Replay }
+import ../rules/replay { Mention, Replay }
 
 pub view Received(comparison: Comparison, edit replay: Replay) {
   <section class="received">
@@ -15,10 +15,10 @@ pub view Received(comparison: Comparison, edit replay: Replay) {
       <p class="line">
         for place, whiff in line key whiff.start {
           if place > 0 { " " }
-          <Word
+          <MentionButton
             text={whiff.word()}
             whiff={whiff}
-            place={:received(i, place)}
+            mention={:received(i, place)}
             replay={edit @replay}
             class.stray={whiff.speaker().role != :admirer}
             style.color="hsl({whiff.speaker().hue} 90% 80%)"
@@ -45,16 +45,16 @@ pub view Meant(comparison: Comparison, edit replay: Replay) {
         for place, meant in line key place {
           if place > 0 { " " }
           match meant.fate {
-            :heard(whiff) => <Word
+            :heard(whiff) => <MentionButton
               text={meant.word}
               whiff={whiff}
-              place={:meant(i, place)}
+              mention={:meant(i, place)}
               replay={edit @replay}
             />
-            :drowned(whiff) => <Word
+            :drowned(whiff) => <MentionButton
               text={meant.word}
               whiff={whiff}
-              place={:meant(i, place)}
+              mention={:meant(i, place)}
               replay={edit @replay}
               class="drowned"
             />
@@ -67,11 +67,11 @@ pub view Meant(comparison: Comparison, edit replay: Replay) {
 }
 
 // A word that takes the replay to its whiff.
-view Word(text: Str, whiff: Whiff, place: Place, edit replay: Replay, ...button) {
+view MentionButton(text: Str, whiff: Whiff, mention: Mention, edit replay: Replay, ...button) {
   <button
     class="plain word"
     aria-pressed={@replay.chosen() == whiff}
-    on.click={@replay.choose(whiff, place)}
+    on.click={@replay.choose(whiff, mention)}
     ...
   >
     {text}

@@ -111,9 +111,9 @@ test "a moth that only surges is given each hint in turn, and the clock warns at
 }
 
 // Tells Luna's gold and Lavender's violet from the dark.
-fn scent_shown(tab: BrowserTab, flight: Flight, place: Point) -> Speaker? {
+fn scent_shown(tab: BrowserTab, flight: Flight, point: Point) -> Speaker? {
   size = Point(1280.0, 800.0)
-  at = Camera.following(flight, F64(flight.tick()), size).to_screen(place, size)
+  at = Camera.following(flight, F64(flight.tick()), size).to_screen(point, size)
   color = tab.color_at(css("canvas"), at.x, at.y)
   if color.r > color.b { :luna } else if color.r > color.g + 10 { :lavender } else { none }
 }
@@ -180,7 +180,7 @@ test "a word rises on the side that it touched" {
   expect whiff.strongest.side != :both
   for antenna in Antenna.all {
     row = List.filled_by(20, i => above + Point(antenna.sign * F64(42 + i), 0.0))
-    is_written = row.any(place => scent_shown(tab, flight, place) == :luna)
+    is_written = row.any(point => scent_shown(tab, flight, point) == :luna)
     expect is_written == whiff.strongest.side.includes(antenna)
   }
 }
