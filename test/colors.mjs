@@ -44,7 +44,7 @@ await withPhone(async (phone) => {
   await phone.tap("Send");
   assert.deepEqual(await phone.texts(".said"), ["with forehead"]);
   await expectWords(".said span");
-  assert.equal(await style(".reply", "Say no more", "color"), gerald);
+  assert.equal(await style(".reply span", "Say no more", "color"), gerald);
 
   await phone.tap("Our letters");
   await expectWords(".heard span", "Dearest");

@@ -9,6 +9,7 @@ import ../rules/noise { jitter }
 import ../rules/plume { wind_speed }
 import ../rules/point { Point }
 import ../rules/touch { Touch }
+import ./ink { Ink }
 import ./moths { draw_antenna }
 import ./pen { Color, Pen, disc, glow, placed, serif }
 
@@ -79,7 +80,7 @@ pub fn draw_words(pen: Pen, transcript: [Whiff], moth: Moth, time: F64) {
 fn draw_word(pen: Pen, whiff: Whiff, center: Point, fade: F64) {
   puff = whiff.strongest.puff
   scatter = F64(puff.age) / 380.0
-  pen.fill_style = Color.of(whiff.speaker()).lighter(10).css(puff.clarity() * fade)
+  pen.fill_style = Ink.in_flight.color(whiff.speaker()).css(puff.clarity() * fade)
   width = pen.measure_text(puff.word).width + scatter * F64(puff.word.char_count())
   var x = center.x - width / 2.0, place = 0
   for character in puff.word.chars {

@@ -5,8 +5,9 @@ import ../rules/flight { Flight }
 import ../rules/plume { Plume }
 import ../rules/point { Point }
 import ../rules/puff { Puff }
+import ./ink { Ink }
 import ./names { Figure, place_names }
-import ./pen { Color, Pen, serif }
+import ./pen { Pen, serif }
 import ./scene { Scene, night_sky }
 import ./space { Space }
 
@@ -23,7 +24,7 @@ pub fn draw_labels(scene: Scene, flight: Flight, tick: Int, air: [Puff], figure_
   others = flight.garden.meddlers.map(plume => figure_of(scene, plume, tick, figure_radius))
   var taken = (others + [luna]).map(figure => figure.space())
   for name in place_names(luna, others, scene.size) {
-    color = Color.of(name.speaker).lighter(12).css()
+    color = Ink.plain.color(name.speaker).css()
     write_outlined(scene.pen, name.speaker.title, name.space, color)
     taken.push(name.space)
   }
@@ -56,7 +57,7 @@ fn label_puffs(scene: Scene, air: [Puff], player: Space, edit taken: List<Space>
   for puff in air {
     at = scene.to_screen(puff.knots[puff.knots.size / 2])
     gap = open_side(puff, air) * (puff.radius * zoom + 9.0)
-    color = Color.of(puff.id.speaker).lighter(12).css(puff.clarity())
+    color = Ink.plain.color(puff.id.speaker).css(puff.clarity())
     place(pen, Label { text: puff.word, at, gap, color }, height, edit taken)
   }
 }

@@ -49,16 +49,12 @@ pub fn Comparison.received_lines(self) -> List<List<Whiff>> {
 }
 
 pub fn line_text(line: [Whiff]) -> Text {
-  line.map(whiff => Text(whiff.word())).join(" ") + trailing_off(line)
+  last = line.last() else return ""
+  line.map(whiff => Text(whiff.word())).join(" ") + trailing_off(last.word())
 }
 
 // An ellipsis, for a line whose end was missed.
-pub fn trailing_off(line: [Whiff]) -> Text {
-  last = line.last() else return ""
-  trailing_off_after(last.word())
-}
-
-pub fn trailing_off_after(last_word: Str) -> Text {
+pub fn trailing_off(last_word: Str) -> Text {
   if [".", "?", "!"].any(mark => last_word.ends_with(mark)) { "" } else { "…" }
 }
 
@@ -177,7 +173,7 @@ pub fn Comparison.score(self) -> Score {
   Score {
     caught: meant.count(word => word.fate is :heard(_)),
     total: @message_size(),
-    strays: @transcript().count(whiff => whiff.speaker().role != :admirer),
+    strays: @transcript().count(whiff => whiff.speaker().is_meddler()),
   }
 }
 

@@ -24,3 +24,6 @@ pub table Speaker | title: Str     | role: Role | hue: Int | about: Str {
 }
 
 pub Speaker is Json
+
+// A meddler's words are the strays among the admirer's.
+pub fn Speaker.is_meddler(self) -> Bool { @role != :admirer }

@@ -95,10 +95,6 @@ h2 {
   touch-action: manipulation;
 }
 
-.stray {
-  font-style: italic;
-}
-
 .offered .word {
   padding-inline: 0.55rem;
   border: 1px solid transparent;

@@ -2,9 +2,10 @@
 import widgets/dialog
 
 import ../letters
-import ../rules/answer { Answer, Word }
-import ./exchange { Exchange, Words }
+import ../rules/answer { Answer }
+import ./exchange { Exchange }
 import ./our_letters { OurLettersButton }
+import ./words { WordButton, Words }
 
 pub view Answering(edit answer: Answer) {
   var is_open = false
@@ -43,7 +44,9 @@ view Picker(edit answer: Answer, on.send, on.close) {
         for place, word in @heard key place {
           is_picked = @answer.picks.has(place)
           <WordButton
-            word={word}
+            class="word"
+            speaker={word.speaker}
+            text={word.text}
             aria-pressed={is_picked}
             // Unlike `disabled`, this leaves the focus where it is.
             aria-disabled={@words_left == 0 and not is_picked}
@@ -58,7 +61,13 @@ view Picker(edit answer: Answer, on.send, on.close) {
         tabindex="-1"
       >
         for place in @answer.picks key place {
-          <WordButton word={@heard[place]} on.click={@answer.take_back(place)}/>
+          word = @heard[place]
+          <WordButton
+            class="word"
+            speaker={word.speaker}
+            text={word.text}
+            on.click={@answer.take_back(place)}
+          />
           " "
         }
         if @answer.picks.is_empty() {
@@ -98,15 +107,4 @@ view LastTime(edit answer: Answer) {
       </p>
     }
   </div>
-}
-
-view WordButton(word: Word, ...button) {
-  <button
-    class="plain word"
-    class.stray={word.speaker != :luna}
-    style.color="hsl({word.speaker.hue} 90% 80%)"
-    ...
-  >
-    {word.text}
-  </button>
 }

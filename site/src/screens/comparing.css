@@ -42,10 +42,6 @@ header {
   background: #ffffff26;
 }
 
-.stray {
-  font-style: italic;
-}
-
 .drowned,
 .missed {
   color: #7883a3;

@@ -3,6 +3,7 @@ import ../rules/comparison { Comparison, trailing_off }
 import ../rules/hearing { Whiff }
 import ../rules/night { Script }
 import ../rules/replay { Mention, Replay }
+import ./words { Inked, WordButton }
 
 pub view Received(comparison: Comparison, edit replay: Replay) {
   <section class="received">
@@ -12,19 +13,19 @@ pub view Received(comparison: Comparison, edit replay: Replay) {
     </header>
     if comparison.transcript().is_empty() { <p class="muted">"Not a word. Only the wind."</p> }
     for i, line in comparison.received_lines() key i {
+      last = line.last() else continue
       <p class="line">
         for place, whiff in line key whiff.start {
           if place > 0 { " " }
-          <MentionButton
+          <WordButton
+            class="word"
+            speaker={whiff.speaker()}
             text={whiff.word()}
-            whiff={whiff}
-            mention={:received(i, place)}
-            replay={edit @replay}
-            class.stray={whiff.speaker().role != :admirer}
-            style.color="hsl({whiff.speaker().hue} 90% 80%)"
+            aria-pressed={@replay.chosen() == whiff}
+            on.click={@replay.choose(whiff, :received(i, place))}
           />
         }
-        {trailing_off(line)}
+        {trailing_off(last.word())}
       </p>
     }
   </section>
@@ -45,13 +46,13 @@ pub view Meant(comparison: Comparison, edit replay: Replay) {
         for place, meant in line key place {
           if place > 0 { " " }
           match meant.fate {
-            :heard(whiff) => <MentionButton
+            :heard(whiff) => <MeantButton
               text={meant.word}
               whiff={whiff}
               mention={:meant(i, place)}
               replay={edit @replay}
             />
-            :drowned(whiff) => <MentionButton
+            :drowned(whiff) => <MeantButton
               text={meant.word}
               whiff={whiff}
               mention={:meant(i, place)}
@@ -66,8 +67,8 @@ pub view Meant(comparison: Comparison, edit replay: Replay) {
   </section>
 }
 
-// A word that takes the replay to its whiff.
-view MentionButton(text: Str, whiff: Whiff, mention: Mention, edit replay: Replay, ...button) {
+// A word of her message, which takes the replay to its whiff. It isn't in her ink.
+view MeantButton(text: Str, whiff: Whiff, mention: Mention, edit replay: Replay, ...button) {
   <button
     class="plain word"
     aria-pressed={@replay.chosen() == whiff}
@@ -86,7 +87,7 @@ pub view Voices(comparison: Comparison, script: Script) {
         speaker = part.speaker
         <li>
           <span>
-            <b style.color="hsl({speaker.hue} 90% 80%)">{speaker.title}</b>", {speaker.about}"
+            <Inked speaker={speaker}><b>{speaker.title}</b></Inked>", {speaker.about}"
           </span>
           <span class="count">{comparison.words_from(speaker).with_noun("word", "words")}</span>
         </li>

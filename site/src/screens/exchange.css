@@ -7,10 +7,6 @@
   font: 1.35rem / 1.3 var(--font-heading);
 }
 
-.stray {
-  font-style: italic;
-}
-
 .replier {
   font-size: 0.85rem;
   font-weight: 600;

@@ -17,6 +17,7 @@ import ../rules/plume { Plume }
 import ../rules/puff { ticks_per_second }
 import ../sound
 import ../zoom
+import ./words { Inked }
 
 live night = game.flight.garden.night
 live seconds_to_dawn = (dawn_tick - game.flight.tick()).ceil_div(ticks_per_second)
@@ -92,9 +93,13 @@ view Transcript() {
     <div class="transcript">
       <p role="log" aria-label="Words heard">
         for whiff in @transcript key whiff.start {
-          <span style.color="hsl({whiff.speaker().hue} 90% 78% / {whiff.strongest.puff.clarity()})">
+          <Inked
+            speaker={whiff.speaker()}
+            ink={:in_flight}
+            opacity={whiff.strongest.puff.clarity()}
+          >
             "{whiff.word()} "
-          </span>
+          </Inked>
         }
       </p>
     </div>

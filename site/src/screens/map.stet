@@ -13,6 +13,7 @@ import ../rules/point { Point }
 import ../rules/puff { ticks_per_second }
 import ../rules/replay { Replay }
 import ../rules/touch { Side, Touch }
+import ./words { Inked }
 
 fn camera_for(replay: Replay, size: Point) -> Camera {
   if replay.chosen() is none { return Camera.over_all(game.flight, size) }
@@ -104,6 +105,6 @@ view Caption(whiff: Whiff, on.close) {
 view Quote(touch: Touch) {
   (puff, speaker) = (touch.puff, touch.puff.id.speaker)
 
-  <b style.color="hsl({speaker.hue} 90% 80%)">"{speaker.title}’s “{puff.word}”"</b>
+  <Inked speaker={speaker}><b>"{speaker.title}’s “{puff.word}”"</b></Inked>
   " (strength {puff.strength})"
 }

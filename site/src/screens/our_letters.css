@@ -143,7 +143,7 @@ footer {
     linear-gradient(var(--gold) 0 0) top / 1px 50% no-repeat;
 }
 
-.wedding span {
+.spouse {
   display: block;
   font-size: 1.15em;
   font-style: italic;

@@ -1,13 +1,15 @@
 // "Our letters", which has each night's letter.
 import icons { Icon }
 
+import ../draw/ink { Ink }
 import ../game
 import ../letters
-import ../rules/comparison { trailing_off_after }
+import ../rules/comparison { trailing_off }
 import ../rules/garden { Garden }
 import ../rules/letter { Letter }
 import ../rules/night { Night }
-import ./exchange { Exchange, Words }
+import ./exchange { Exchange }
+import ./words { Inked, Words }
 
 pub view OurLettersButton() {
   <button class="open" on.click={game.show_letters()}>
@@ -40,7 +42,7 @@ pub view OurLetters() {
     if letters.spouse is some(spouse) {
       <p class="wedding">
         "The wedding is at moonrise. "
-        <span style.color="hsl({spouse.hue} 90% 80%)">"You are marrying {spouse.title}."</span>
+        <Inked class="spouse" speaker={spouse}>"You are marrying {spouse.title}."</Inked>
       </p>
     }
   </section>
@@ -48,14 +50,19 @@ pub view OurLetters() {
 
 view KeptLetter(letter: Letter) {
   if letter.replier() is some(speaker) {
-    <span class="seal" aria-hidden="true" style.background-color="hsl({speaker.hue} 55% 62%)">
+    wax = Ink.seal.color(speaker)
+    <span
+      class="seal"
+      aria-hidden="true"
+      style.background-color="hsl({wax.hue} {wax.saturation}% {wax.lightness}%)"
+    >
       <Icon name={icons.heart}/>
     </span>
   }
   <div class="heard">
     for i, line in letter.lines key i {
       last = line.last() else continue
-      <p><Words words={line}/>{trailing_off_after(last.text)}</p>
+      <p><Words words={line}/>{trailing_off(last.text)}</p>
     }
   </div>
   <Exchange answer={letter}/>
