@@ -85,7 +85,7 @@ The rules below are proved, however the moth is steered. Their claims are in the
 
 - **The words on offer are just that flight's transcript,** in order, each with its own speaker. After dawn there are none. The answer has that flight's night, garden and time. (`answer`)
 - **Every word of an answer is one that was offered.** None is used more often than it was heard, and there are never more than there was time for. A pick is refused only if it's made already, there's no time left for it, or the answer has gone. (`answer`)
-- **Saying an answer again** replaces the picks with its words, in order, and sends nothing. Where a word is on offer twice, it takes the earlier. A word is left out only if this flight didn't hear it that often from the same speaker, or there's no time for it. (`answer`)
+- **Saying an answer again** replaces the picks with its words, in order, and sends nothing. Where a word is on offer twice, it takes the earlier. A word is left out only if this flight didn't hear it that often from the same speaker, or there's no time for it. (`say_again`)
 - **Sending needs a word, and works once.** After it, picking and taking back change nothing. (`answer`)
 - **The reply comes from whoever has the most words in the answer,** with ties as “Answering” says. (`answer`, `favorite`)
 - **The wedding goes to whoever replied on the most nights,** with ties as “Our letters” says. There's none until every night has a reply. Collecting the five replies from the letters is only tested. (`letter`)

@@ -1,4 +1,5 @@
-// The player's answer, which is made of words that were heard on one flight.
+// The player's answer, which is made of words that were heard on one flight: picking them, sending
+// it, and the reply.
 import json { Json }
 
 import ./comparison { Comparison }
@@ -8,6 +9,8 @@ import ./hearing { Whiff }
 import ./night { Night }
 import ./puff { ticks_per_second }
 import ./speaker { Speaker }
+
+part say_again, word_counts
 
 // A word belongs to the speaker whose puff supplied it.
 pub data Word { speaker: Speaker, text: Text }
@@ -110,75 +113,6 @@ pub fn Answer.take_back(edit self, place: Int) {
   if not @is_sent { @picks.retain(it => it != place) }
 }
 
-// The picks that say as much of `words` as this flight allows. An earlier flight's words may not
-// all have been heard on this one, and there may be less time for them.
-pub fn Answer.picks_for(self, words: [Word]) -> List<Int> {
-  claim are_earliest_places(result, @heard())
-  claim result.size == min(sayable(words, @heard()).size, max(1, (90 - @seconds) / 8))
-  claim result.map(place => @heard()[place]) == sayable(words, @heard())[..result.size]
-
-  heard = @heard()
-  var picks = List<Int>()
-  for done, word in words {
-    invariant are_earliest_places(picks, heard)
-    invariant picks.size == min(sayable(words[..done], heard).size, @words_allowed())
-    invariant picks.map(place => heard[place]) == sayable(words[..done], heard)[..picks.size]
-
-    if picks.size == @words_allowed() { continue }
-    if first_unpicked(word, heard, picks) is some(place) {
-      picks.push(place)
-      proof picks_use_up_words(heard, picks, word)
-    } else {
-      proof none_left(heard, picks, word)
-    }
-  }
-
-  picks
-}
-
-// `words` in their order, leaving out each one that has already been used as often as it was heard.
-spec fn sayable(words: [Word], heard: [Word]) -> [Word] {
-  last = words.last() else return []
-  before = sayable(words[..words.size - 1], heard)
-  if before.count(it => it == last) < heard.count(it => it == last) {
-    before + [last]
-  } else {
-    before
-  }
-}
-
-// No place comes twice, or before an earlier place that has the same word.
-spec fn are_earliest_places(picks: [Int], heard: [Word]) -> Bool {
-  every i, place in picks {
-    0 <= place < heard.size
-      and (every j in 0..i { picks[j] != place })
-      and every earlier in 0..place {
-        if heard[earlier] == heard[place] { picks[..i].has(earlier) }
-      }
-  }
-}
-
-fn first_unpicked(word: Word, heard: [Word], picks: [Int]) -> Int? {
-  claim if result is some(place) {
-    0 <= place < heard.size and heard[place] == word and not picks.has(place)
-  }
-
-  claim every place in 0..(result else heard.size) { heard[place] != word or picks.has(place) }
-
-  for place, offered in heard {
-    if offered == word and not picks.has(place) { return place }
-  }
-
-  none
-}
-
-pub fn Answer.say_again(edit self, words: [Word]) {
-  claim identical(self, Answer { ..old self, picks: @picks })
-  claim @picks == if @is_sent { old @picks } else { (old self).picks_for(words) }
-
-  if not @is_sent { @picks = @picks_for(words) }
-}
-
 pub fn Answer.can_be_sent(self) -> Bool { not @is_sent and not @picks.is_empty() }
 
 // Returns false if there's nothing to send, or it has gone already.
@@ -207,63 +141,4 @@ pub fn Answer.reply(self) -> Reply? {
 
   part = @night.script().part_of(try @replier()) else panic("the replier has no part that night")
   Reply { speaker: part.speaker, text: part.reply.replace("\n", " ") }
-}
-
-// However the picks are made, no word is used more often than it was heard.
-pub proof fn no_word_is_used_too_often(answer: Answer, word: Word) {
-  claim answer.words().count(it => it == word) <= answer.heard().count(it => it == word)
-
-  picks_use_up_words(answer.heard(), answer.picks, word)
-}
-
-// Each pick crosses out a word, which the others can't then use.
-proof fn picks_use_up_words(heard: [Word], picks: [Int], word: Word) {
-  require every place in picks { 0 <= place < heard.size }
-  require every later in 0..picks.size {
-    every earlier in 0..later { picks[earlier] != picks[later] }
-  }
-
-  claim picks.count(place => heard[place] == word) <= heard.count(it => it == word)
-
-  if picks.size > 0 {
-    others = picks[..picks.size - 1]
-    other_word = Word { speaker: if word.speaker == :luna { :gerald } else { :luna }, text: "" }
-    crossed_out = heard.with_item_at(picks[picks.size - 1], other_word)
-    picks_use_up_words(crossed_out, others, word)
-  }
-}
-
-// Once each place that has a word is picked, it has been used as often as it was heard.
-proof fn none_left(heard: [Word], picks: [Int], word: Word) {
-  require every place in picks { 0 <= place < heard.size }
-  require every place in 0..heard.size { heard[place] != word or picks.has(place) }
-  claim picks.count(place => heard[place] == word) >= heard.count(it => it == word)
-
-  if picks.size > 0 {
-    other_word = Word { speaker: if word.speaker == :luna { :gerald } else { :luna }, text: "" }
-    crossed_out = heard.with_item_at(picks[picks.size - 1], other_word)
-    none_left(crossed_out, picks[..picks.size - 1], word)
-  }
-}
-
-// An answer comes back whole if this flight heard all of it, and there's time for it.
-pub proof fn nothing_is_left_out_needlessly(answer: Answer, words: [Word]) {
-  require every word in words {
-    words.count(it => it == word) <= answer.heard().count(it => it == word)
-  }
-
-  require words.size <= answer.words_allowed()
-  claim answer.picks_for(words).map(place => answer.heard()[place]) == words
-
-  all_are_sayable(words, answer.heard())
-}
-
-proof fn all_are_sayable(words: [Word], heard: [Word]) {
-  require every word in words {
-    words.count(it => it == word) <= heard.count(it => it == word)
-  }
-
-  claim sayable(words, heard) == words
-
-  if words.size > 0 { all_are_sayable(words[..words.size - 1], heard) }
 }
