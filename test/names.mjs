@@ -4,16 +4,19 @@ import assert from "node:assert/strict";
 
 import { withPhone } from "./phone.mjs";
 
+// It has to match `glow_radius` in site/src/draw/speakers.stet.
+const glowRadius = 95;
+
 // This runs in the page. It keeps the names of each picture that's painted, and where the speakers
-// are. A speaker is known by its glow, and has the same hue as its name.
-function watchMap() {
+// are. A speaker is known by the radius of its glow, and has the same hue as its name.
+function watchMap(glowRadius) {
   const pen = CanvasRenderingContext2D.prototype;
   const { createRadialGradient, fillText } = pen;
   window.pictures = [];
   let picture;
   pen.createRadialGradient = function (...sizes) {
     const glow = createRadialGradient.apply(this, sizes);
-    if (sizes[5] !== 95) return glow;
+    if (sizes[5] !== glowRadius) return glow;
     if (!picture) {
       pictures.push((picture = { speakers: {}, names: [] }));
       queueMicrotask(() => (picture = null));
@@ -71,7 +74,7 @@ await withPhone(async (phone) => {
     await phone.resize(width, height);
     await phone.visit("/?night=hello&garden=19");
     await phone.fly([[2, "ArrowUp", "ArrowRight"], [21, "ArrowUp"]]);
-    await phone.run(watchMap);
+    await phone.run(watchMap, glowRadius);
     await phone.wait(2.5);
     assert.equal((await phone.texts("dd"))[0], "12%");
     expectNames((await takePictures()).at(-1), ["Luna", "Gerald", "Lavender"]);
@@ -82,7 +85,7 @@ await withPhone(async (phone) => {
   await phone.visit("/?night=question&garden=13");
   await phone.fly([[1, "ArrowDown"], [89]]);
   assert.deepEqual(await phone.texts("h1"), ["Dawn came first"]);
-  await phone.run(watchMap);
+  await phone.run(watchMap, glowRadius);
   await phone.wait(4.5);
   expectNames((await takePictures()).at(-1), Object.keys(hues));
   await phone.wait(92);

@@ -1,4 +1,5 @@
-// Writes each speaker's name and each puff's word beside them, wherever there's room.
+// Writes the speakers' names, and then each puff's word if there's room left for it. names.stet
+// decides where the names go, and always has a place for Luna's while she's in the picture.
 import browser
 
 import ../rules/flight { Flight }
@@ -14,9 +15,6 @@ import ./space { Space }
 // From farther away than this, words would hide the plumes.
 const least_zoom_for_words = 0.21
 
-// `gap` is how far to the right of `at` it would like to be, or to the left if it's negative.
-data Label { text: Str, at: Point, gap: F64, color: Text }
-
 // `figure_radius` is how large the speakers and the player's moth are drawn, in pixels.
 pub fn draw_labels(scene: Scene, flight: Flight, tick: Int, air: [Puff], figure_radius: F64) {
   scene.pen.font = "600 13px system-ui, sans-serif"
@@ -31,7 +29,7 @@ pub fn draw_labels(scene: Scene, flight: Flight, tick: Int, air: [Puff], figure_
 
   // This square holds the whole moth, however it leans. Words give way to it, and names don't.
   center = scene.to_screen(flight.moth_at(scene.time).at)
-  label_puffs(scene, air, Space { center, size: Point(2.0, 2.0) * figure_radius }, edit taken)
+  write_puff_words(scene, air, Space { center, size: Point(2.0, 2.0) * figure_radius }, edit taken)
 }
 
 // The pen has to have the names' font.
@@ -45,7 +43,7 @@ fn figure_of(scene: Scene, plume: Plume, tick: Int, radius: F64) -> Figure {
   }
 }
 
-fn label_puffs(scene: Scene, air: [Puff], player: Space, edit taken: List<Space>) {
+fn write_puff_words(scene: Scene, air: [Puff], player: Space, edit taken: List<Space>) {
   // No word is ever written on the player's moth.
   claim before write_outlined(_, _, space, _) { not player.overlaps(space) }
 
@@ -57,8 +55,10 @@ fn label_puffs(scene: Scene, air: [Puff], player: Space, edit taken: List<Space>
   for puff in air {
     at = scene.to_screen(puff.knots[puff.knots.size / 2])
     gap = open_side(puff, air) * (puff.radius * zoom + 9.0)
-    color = Ink.plain.color(puff.id.speaker).css(puff.clarity())
-    place(pen, Label { text: puff.word, at, gap, color }, height, edit taken)
+    size = Point(pen.measure_text(puff.word).width + 4.0, height)
+    space = room_beside(at, gap, size, taken) else continue
+    write_outlined(pen, puff.word, space, Ink.plain.color(puff.id.speaker).css(puff.clarity()))
+    taken.push(space)
   }
 }
 
@@ -74,16 +74,14 @@ fn open_side(puff: Puff, air: [Puff]) -> F64 {
   1.0.copysign(nearest)
 }
 
-// Tries the side that the label would like and then the other, and leaves it out if both are taken.
-fn place(pen: Pen, label: Label, height: F64, edit taken: List<Space>) {
-  size = Point(pen.measure_text(label.text).width + 4.0, height)
-  for gap in [label.gap, -label.gap] {
-    space = Space { center: label.at + Point(gap + gap.sign() * size.x / 2.0, 0.0), size }
-    if taken.any(other => other.overlaps(space)) { continue }
-    write_outlined(pen, label.text, space, label.color)
-    taken.push(space)
-    return
+// Looks `gap` to the right of `at`, or to the left if that's negative, and then on the other side.
+fn room_beside(at: Point, gap: F64, size: Point, taken: [Space]) -> Space? {
+  for across in [gap, -gap] {
+    space = Space { center: at + Point(across + across.sign() * size.x / 2.0, 0.0), size }
+    if not taken.any(other => other.overlaps(space)) { return space }
   }
+
+  none
 }
 
 fn write_outlined(pen: Pen, text: Str, space: Space, color: Str) {

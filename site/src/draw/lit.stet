@@ -11,6 +11,10 @@ import ./speakers { draw_speaker }
 // Below this zoom, moths and flowers shrink more slowly than the garden does.
 const true_scale_zoom = 0.62
 
+// At true scale, a circle of this radius holds any moth or flower, however it's turned. The largest
+// is Luna, whose wings reach about 50 from her middle.
+pub const figure_reach = 52.0
+
 // The caller draws the ground first.
 pub fn draw_lit(scene: Scene, flight: Flight) {
   (pen, zoom) = (scene.pen, scene.camera.zoom)
@@ -34,7 +38,7 @@ pub fn draw_lit(scene: Scene, flight: Flight) {
     scene.draw_player(flight, scale: figure_scale)
   })
 
-  draw_labels(scene, flight, tick, air, 52.0 * figure_scale * zoom)
+  draw_labels(scene, flight, tick, air, figure_reach * figure_scale * zoom)
 }
 
 // The path is bright as far as `tick`, with a bead wherever a word was heard.

@@ -16,7 +16,8 @@ fn Figure.is_shown(self, canvas: Point) -> Bool {
 }
 
 // The ways from a figure to the nearest edge or corner of its name, in radii, with the best first.
-// They're mirrored for a name that would like to be on the left.
+// They're mirrored for a name that would like to be on the left. Any step up or down puts the
+// name's bottom or top edge there, and not its middle, so even 0.1 moves it by half its height too.
 const directions = [
   (1.0, 0.0), (-1.0, 0.0), (1.0, -0.1), (1.0, 0.1), (-1.0, -0.1), (-1.0, 0.1), (0.0, -1.0),
   (0.0, 1.0), (0.7, -0.7), (0.7, 0.7), (-0.7, -0.7), (-0.7, 0.7),

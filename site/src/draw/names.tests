@@ -2,6 +2,7 @@ import ../rules/flight { Flight }
 import ../rules/garden { Garden }
 import ../rules/night { Night }
 import ./camera { Camera }
+import ./lit { figure_reach }
 
 // The size of the map in each window, from the smallest phones to a desktop.
 table Screen | width: F64 | height: F64 {
@@ -17,7 +18,7 @@ fn figures_in(garden: Garden, tick: Int, camera: Camera, canvas: Point) -> List<
   garden.plumes().map(plume => Figure {
     speaker: plume.speaker,
     at: camera.to_screen(plume.source_at(tick), canvas),
-    radius: 52.0 * max(0.62 / camera.zoom, 1.0).sqrt() * camera.zoom,
+    radius: figure_reach * max(0.62 / camera.zoom, 1.0).sqrt() * camera.zoom,
     side: if plume.slant > 0.0 { -1.0 } else { 1.0 },
     name_size: Point(6.0 + 8.5 * F64(plume.speaker.title.size), 16.0),
   })

@@ -7,9 +7,12 @@ import ../rules/speaker { Speaker }
 import ./moths { draw_moth, wingbeat }
 import ./pen { Color, Pen, disc, glow, placed }
 
+// test/names.mjs finds the speakers on a canvas by this radius, so no other glow should have it.
+const glow_radius = 95.0
+
 pub fn draw_speaker(pen: Pen, speaker: Speaker, time: F64) {
   color = Color { hue: speaker.hue, saturation: 70, lightness: 72 }
-  glow(pen, Point {}, 95.0, color, 0.3)
+  glow(pen, Point {}, glow_radius, color, 0.3)
   match speaker.role {
     // She faces downwind, to see who comes.
     :admirer => placed(pen, Point {}, pi, 1.05, () => draw_moth(pen, color, wingbeat(time, 0.06)))

@@ -12,7 +12,6 @@
   outline: none;
 }
 
-/* It hangs from the top, so that no word moves from under a finger as the answer grows. */
 .picker {
   inset: 0;
   width: min(40rem, 100vw - 1rem);
