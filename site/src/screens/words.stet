@@ -1,9 +1,10 @@
-// How a speaker's words look on every screen: in their ink, and in italics if they're strays.
+// How a speaker's words look on every screen: in their ink, and in italics if they're strays. A
+// style can't be made from `Color.css`, so each view puts the ink's numbers into one itself.
 import ../draw/ink { Ink }
 import ../rules/answer { Word }
 import ../rules/speaker { Speaker }
 
-// Any text in a speaker's color. A style can't be made from `Color.css`, so it's spelled out here.
+// Any text in a speaker's color.
 pub view Inked(speaker: Speaker, children: view(), ink: Ink = :plain, opacity: F64 = 1.0, ...span) {
   color = ink.color(speaker)
 
@@ -12,10 +13,17 @@ pub view Inked(speaker: Speaker, children: view(), ink: Ink = :plain, opacity: F
   </span>
 }
 
+// A letter can have hundreds of words, which open more slowly if each is an `Inked`.
 pub view Words(words: [Word]) {
   for place, word in words key place {
     if place > 0 { " " }
-    <Inked speaker={word.speaker} class.stray={word.speaker.is_meddler()}>{word.text}</Inked>
+    color = Ink.plain.color(word.speaker)
+    <span
+      class.stray={word.speaker.is_meddler()}
+      style.color="hsl({color.hue} {color.saturation}% {color.lightness}%)"
+    >
+      {word.text}
+    </span>
   }
 }
 
